@@ -1,0 +1,91 @@
+// One record of a journal, and its bytes. A journal is a series of records, with no header.
+//
+//   offset  size
+//        0     4  the start marker, "CCJ1"
+//        4     4  the cycle number, unsigned
+//        8     6  the elapsed-time counter in milliseconds, unsigned
+//       14     4  the current in microamps, signed
+//       18     4  the voltage in microvolts, signed
+//       22     4  the CRC-32 of the 22 bytes before it
+//       26     2  the end marker, CR LF
+//
+// Numbers are little-endian. The start marker lets a reader find its place again after damage. The
+// end marker means that a finished record never ends in zero, as an interrupted write can.
+must not panic
+
+import crc
+
+pub const record_size = 28
+
+const checksum_offset = 22
+const end_marker_offset = 26
+const start_marker: [u8; 4] = ['C', 'C', 'J', '1']
+const end_marker: [u8; 2] = ['\r', '\n']
+
+pub type Milliseconds = Int where 0 <= it < 1 << 48
+
+pub data Record {
+  cycle: u32,
+  elapsed: Milliseconds,
+  microamps: i32,  // This is positive while the cell charges, and negative while it's drained.
+  microvolts: i32,
+}
+
+pub fn encode(record: Record) -> List<u8> {
+  claim result.size == record_size
+  claim decode(result) == some(record)
+
+  var bytes = List<u8>()
+  bytes.reserve(record_size)
+  bytes.extend(start_marker)
+  bytes.put_le32(record.cycle)
+  bytes.put_le32(u32(record.elapsed % (1 << 32)))
+  bytes.put_le16(u16(record.elapsed / (1 << 32)))
+  bytes.put_le32(u32.wrap(record.microamps))
+  bytes.put_le32(u32.wrap(record.microvolts))
+  bytes.put_le32(crc.crc32(0, bytes))
+  bytes.extend(end_marker)
+  bytes
+}
+
+// Whether the bytes begin with a whole record whose markers and checksum are right.
+pub spec fn starts_intact(bytes: [u8]) -> Bool {
+  bytes.size >= 28
+    and bytes[0] == 'C'
+    and bytes[1] == 'C'
+    and bytes[2] == 'J'
+    and bytes[3] == '1'
+    and bytes.load_le32(22) == crc.crc32_of(0, bytes[..22])
+    and bytes[26] == '\r'
+    and bytes[27] == '\n'
+}
+
+// Reads the record that the bytes begin with. Returns none if it's cut short or damaged.
+pub fn decode(bytes: [u8]) -> Record? {
+  claim (result is not none) == starts_intact(bytes)
+
+  if bytes.size < record_size or not bytes.starts_with(start_marker) { return none }
+  if bytes[end_marker_offset..record_size] != end_marker { return none }
+  if bytes.load_le32(checksum_offset) != crc.crc32(0, bytes[..checksum_offset]) { return none }
+
+  Record {
+    cycle: bytes.load_le32(4),
+    elapsed: Int(bytes.load_le32(8)) + Int(bytes.load_le16(12)) * (1 << 32),
+    microamps: i32.wrap(bytes.load_le32(14)),
+    microvolts: i32.wrap(bytes.load_le32(18)),
+  }
+}
+
+// A record with any one byte changed is never taken for a good one.
+pub proof fn a_changed_byte_is_noticed(bytes: [u8], at: Int, byte: u8) {
+  require starts_intact(bytes), 0 <= at < record_size, byte != bytes[at]
+  claim not starts_intact(bytes.with_item_at(at, byte))
+
+  changed = bytes.with_item_at(at, byte)
+  if at < checksum_offset {
+    prove changed[..checksum_offset] == bytes[..checksum_offset].with_item_at(at, byte)
+    crc.crc32_shows_change(0, bytes[..checksum_offset], at, byte)
+  } else {
+    prove changed[..checksum_offset] == bytes[..checksum_offset]
+  }
+}
