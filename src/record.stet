@@ -89,3 +89,33 @@ pub proof fn a_changed_byte_is_noticed(bytes: [u8], at: Int, byte: u8) {
     prove changed[..checksum_offset] == bytes[..checksum_offset]
   }
 }
+
+// Whether the last bytes of a file could be one record whose write was interrupted. A file can grow
+// before its data reaches the disk, so the unwritten part may be missing or may read as zeros.
+pub fn is_partly_written(tail: [u8]) -> Bool {
+  // A record that was written to its end, or anything longer, is never excused as unfinished.
+  claim if result { tail.size < 28 or (tail.size == 28 and tail[27] == 0) }
+
+  // Every unfinished record is recognized, wherever the write stopped.
+  claim if is_unfinished(tail) { result }
+
+  if tail.size > record_size { return false }
+  var written = tail.size
+  while written > 0 and tail[written - 1] == 0 {
+    invariant every at in written..tail.size { tail[at] == 0 }
+
+    written -= 1
+  }
+
+  written < record_size and start_marker.starts_with(tail[..min(written, start_marker.size)])
+}
+
+// Whether `tail` has fewer than 28 bytes that begin as a record does, and then only zeros, if
+// anything, within the space of one record.
+pub spec fn is_unfinished(tail: [u8]) -> Bool {
+  tail.size <= 28 and any written in 0..28 {
+    written <= tail.size
+      and (every at in 0..min(written, 4) { tail[at] == start_marker[at] })
+      and (every at in written..tail.size { tail[at] == 0 })
+  }
+}

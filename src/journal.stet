@@ -1,0 +1,84 @@
+// Splits a journal into intact records, corrupt stretches and a torn tail. It reads a little at a
+// time, so a journal can be larger than memory.
+import io
+import system
+import ./record { Record, decode, is_partly_written, is_unfinished, record_size, starts_intact }
+
+pub data Span { offset: Int, size: Int }
+
+pub type Piece = intact(Record) | corrupt(Span) | torn_tail(Span)
+
+// Whether `piece` is a true account of a journal's bytes from `start` up to `end`.
+spec fn describes(piece: Piece, contents: [u8], start: Int, end: Int) -> Bool {
+  0 <= start < end <= contents.size and match piece {
+    :intact(record) => end == start + 28 and decode(contents[start..end]) == some(record)
+    :corrupt(span) => span.offset == start
+      and span.size == end - start
+      and every at in start..end { not starts_intact(contents[at..]) }
+    :torn_tail(span) => span.offset == start
+      and span.size == end - start
+      and end == contents.size
+      and span.size <= 28
+      and not starts_intact(contents[start..])
+  }
+}
+
+// Returns the next piece, or none at the end of the journal.
+pub fn read_piece(edit input: io.Reader) -> Piece? fails io.Error {
+  require input.end == system.no_limit
+
+  claim never uses files except [files.read]
+
+  // Reading stops only at the real end of the file, and never passes over an intact record.
+  claim every contents: List<u8> {
+    if succeeds and io.holds(input.name, contents) and (old input).position() <= contents.size {
+      match result {
+        some(piece) => describes(piece, contents, (old input).position(), input.position())
+        none => (old input).position() == contents.size
+      }
+    }
+  }
+
+  // An unfinished last record is always called a torn tail, and not corruption.
+  claim every contents: List<u8> {
+    if succeeds
+        and io.holds(input.name, contents)
+        and (old input).position() < contents.size
+        and is_unfinished(contents[(old input).position()..]) {
+      result is some(:torn_tail(_))
+    }
+  }
+
+  offset = input.position()
+
+  // The extra byte shows whether the file goes on after this record. If so, it isn't the tail.
+  available = input.fill(record_size + 1)
+  if available == 0 { return none }
+
+  if decode(input.buffered()) is some(intact) {
+    input.skip(record_size)
+    return :intact(intact)
+  }
+
+  if is_partly_written(input.buffered()) {
+    input.skip(available)
+    return :torn_tail(Span { offset, size: available })
+  }
+
+  // The next record may be at any offset, since a restarted tester can append to a torn record.
+  input.skip(1)
+  while input.fill(record_size) > 0 and decode(input.buffered()) is none {
+    invariant input.name == old input.name and input.end == system.no_limit
+    invariant offset < input.position()
+    invariant every contents: List<u8> {
+      if io.holds(input.name, contents) and offset <= contents.size {
+        input.position() <= contents.size
+          and every at in offset..input.position() { not starts_intact(contents[at..]) }
+      }
+    }
+
+    input.skip(1)
+  }
+
+  :corrupt(Span { offset, size: input.position() - offset })
+}
