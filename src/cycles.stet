@@ -1,0 +1,141 @@
+// Totals the charge that went in and came out during each cycle.
+//
+// Between two records, each one's current is taken to flow for half of the time. That's the
+// trapezoid rule, except that each half keeps its own direction and its own cycle. So nothing
+// cancels when the current reverses, and nothing is lost where one cycle meets the next.
+import ./record { Milliseconds, Record }
+
+// An amount of charge in halves of a microamp-millisecond, in which every total is exact. It would
+// take a journal of several petabytes to overflow one.
+pub type Charge = i128 where it >= 0
+
+// A reason why a cycle's totals may be missing some charge.
+pub table Loss  | description: Str {
+  counter_reset | "counter reset"
+  cycle_jump    | "cycle number jump"
+  corruption    | "corruption"
+  torn_tail     | "torn tail"
+}
+
+// Consecutive records with the same cycle number. It's incomplete if it has any losses.
+pub data Cycle {
+  number: u32,
+  charge_in: Charge = 0,
+  charge_out: Charge = 0,
+  losses: List<Loss> = [],
+}
+
+pub type Totals {
+  pub readonly cycles: List<Cycle> = [],
+  pub readonly previous: Record? = none,
+  damage: Loss? = none,  // what has interrupted the journal since the previous record
+}
+  claim match @previous {
+    some(record) => @cycles.size > 0 and @cycles[@cycles.size - 1].number == record.cycle
+    none => @cycles.size == 0
+  }
+  claim if @damage is not none and @cycles.size > 0 { @cycles[@cycles.size - 1].losses.size > 0 }
+
+pub fn Totals.new() -> Totals { Totals {} }
+
+// Returns the reasons why one record can't be the direct successor of another.
+pub fn breaks_between(earlier: Record, later: Record) -> List<Loss> {
+  var breaks = List<Loss>()
+  if later.elapsed < earlier.elapsed { breaks.push(:counter_reset) }
+  if Int(later.cycle) - Int(earlier.cycle) is not (0 | 1) { breaks.push(:cycle_jump) }
+  breaks
+}
+
+// Notes that bytes after the latest record couldn't be read. They may have belonged to its cycle or
+// to the next record's, so both are marked.
+pub fn Totals.interrupt(edit self, damage: Loss) {
+  claim @damage == some(damage) and @previous == old @previous
+  claim @cycles.size == old @cycles.size and adds_no_charge(old @cycles, @cycles)
+  claim keeps_marks(old @cycles, @cycles)
+  claim if @cycles.size > 0 { @cycles[@cycles.size - 1].losses.has(damage) }
+
+  @damage = damage
+  if @cycles.size > 0 { @cycles[@cycles.size - 1].losses.push_unique(damage) }
+}
+
+pub fn Totals.add(edit self, record: Record) {
+  spec before = old @cycles
+  spec is_unbroken = old @damage is none
+    and old @previous is some(earlier)
+    and earlier.elapsed <= record.elapsed
+    and earlier.cycle <= record.cycle <= earlier.cycle + 1
+
+  claim @previous == some(record) and @damage is none
+  claim keeps_marks(before, @cycles)
+
+  // A cycle starts exactly when the number changes.
+  claim @cycles.size
+    == before.size
+      + if old @previous is some(earlier) and earlier.cycle == record.cycle { 0 } else { 1 }
+
+  // Nothing is counted across a break, and the cycles on both sides of it are marked.
+  claim if not is_unbroken { adds_no_charge(before, @cycles) }
+  claim if not is_unbroken and before.size > 0 { @cycles[before.size - 1].losses.size > 0 }
+  claim if not is_unbroken and (before.size > 0 or old @damage is not none) {
+    @cycles[@cycles.size - 1].losses.size > 0
+  }
+
+  // Otherwise each end of the interval adds its half to its own cycle, and nothing is marked.
+  claim if is_unbroken and old @previous is some(earlier) {
+    every at, cycle in @cycles {
+      was = if at < before.size { before[at] } else { Cycle { number: record.cycle } }
+      first = if at == before.size - 1 { Int(earlier.microamps) } else { 0 }
+      second = if at == @cycles.size - 1 { Int(record.microamps) } else { 0 }
+      interval = record.elapsed - earlier.elapsed
+      cycle.charge_in == was.charge_in + max(first, 0) * interval + max(second, 0) * interval
+        and cycle.charge_out
+          == was.charge_out - min(first, 0) * interval - min(second, 0) * interval
+        and cycle.losses == was.losses
+    }
+  }
+
+  var losses = List<Loss>()
+  if @damage is some(damage) { losses.push(damage) }
+
+  var interval: Milliseconds = 0  // It stays 0 across a break, so that no charge is counted.
+  if @previous is some(earlier) {
+    losses.append(breaks_between(earlier, record))
+    if losses.is_empty() { interval = record.elapsed - earlier.elapsed }
+    @cycles[@cycles.size - 1].add_half(earlier.microamps, interval, losses)
+  }
+
+  if @previous?.cycle != record.cycle { @cycles.push(Cycle { number: record.cycle }) }
+  @cycles[@cycles.size - 1].add_half(record.microamps, interval, losses)
+  @previous = record
+  @damage = none
+}
+
+// Accounts for this cycle's half of an interval between two records.
+fn Cycle.add_half(edit self, microamps: i32, interval: Milliseconds, losses: [Loss]) {
+  claim @number == old @number
+  claim @charge_in == old @charge_in + max(Int(microamps), 0) * interval
+  claim @charge_out == old @charge_out - min(Int(microamps), 0) * interval
+  claim if losses.size == 0 { @losses == old @losses } else { @losses.size > 0 }
+
+  charge = i128(microamps) * interval
+  if charge >= 0 { @charge_in += charge } else { @charge_out -= charge }
+  for loss in losses { @losses.push_unique(loss) }
+}
+
+// Whether the old cycles have the same totals, and any new one has none.
+spec fn adds_no_charge(before: [Cycle], after: [Cycle]) -> Bool {
+  every at, cycle in after {
+    if at < before.size {
+      cycle.charge_in == before[at].charge_in and cycle.charge_out == before[at].charge_out
+    } else {
+      cycle.charge_in == 0 and cycle.charge_out == 0
+    }
+  }
+}
+
+// Whether each old cycle is still there, and is still incomplete if it was.
+spec fn keeps_marks(before: [Cycle], after: [Cycle]) -> Bool {
+  before.size <= after.size and every at, cycle in before {
+    after[at].number == cycle.number and if cycle.losses.size > 0 { after[at].losses.size > 0 }
+  }
+}
