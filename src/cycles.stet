@@ -38,12 +38,11 @@ pub type Totals {
 
 pub fn Totals.new() -> Totals { Totals {} }
 
-// Returns the reasons why one record can't be the direct successor of another.
-pub fn breaks_between(earlier: Record, later: Record) -> List<Loss> {
-  var breaks = List<Loss>()
-  if later.elapsed < earlier.elapsed { breaks.push(:counter_reset) }
-  if Int(later.cycle) - Int(earlier.cycle) is not (0 | 1) { breaks.push(:cycle_jump) }
-  breaks
+pub fn is_counter_reset(earlier: Record, later: Record) -> Bool { later.elapsed < earlier.elapsed }
+
+// The tester counts cycles up by one, so any other change means a restart or missing records.
+pub fn is_cycle_jump(earlier: Record, later: Record) -> Bool {
+  later.cycle < earlier.cycle or later.cycle - earlier.cycle > 1
 }
 
 // Notes that bytes after the latest record couldn't be read. They may have belonged to its cycle or
@@ -99,7 +98,8 @@ pub fn Totals.add(edit self, record: Record) {
 
   var interval: Milliseconds = 0  // It stays 0 across a break, so that no charge is counted.
   if @previous is some(earlier) {
-    losses.append(breaks_between(earlier, record))
+    if is_counter_reset(earlier, record) { losses.push(:counter_reset) }
+    if is_cycle_jump(earlier, record) { losses.push(:cycle_jump) }
     if losses.is_empty() { interval = record.elapsed - earlier.elapsed }
     @cycles[@cycles.size - 1].add_half(earlier.microamps, interval, losses)
   }
