@@ -3,13 +3,20 @@ import cli
 import io
 import ./inspection { Verdict, inspect }
 import ./report { write_report }
+import ./sample { CycleCount, Kind, write_sample }
 
 // Totals the charge of each cycle in a battery tester's journal.
 // Exits with 0 if it's clean, 1 if the run was interrupted, 2 on an error and 3 if it's corrupt.
 type Command =
-  | inspect(journal: cli.File)  // report on a journal, without changing it
+  | inspect(journal: cli.File)         // report on a journal, without changing it
+  | sample(kind: Kind, SampleOptions)  // print a clean, torn, corrupt or restart journal
+
+data SampleOptions {
+  cycles: CycleCount = 5,  // how many cycles to run
+}
 
 Command is cli.Cli
+SampleOptions is cli.Cli
 
 const error_code: u8 = 2
 
@@ -27,6 +34,16 @@ fn run_inspect(journal: Path) -> u8 {
   exit_code(inspection.verdict())
 }
 
+// Samples go to standard output, so that the program needs no permission to write a file.
+fn run_sample(kind: Kind, cycle_count: CycleCount) -> u8 {
+  if Terminal.is_terminal(:output) {
+    return io.report(error_code, "cellj: a journal is binary, so send it to a file with > FILE")
+  }
+
+  io.with_stdout(add => write_sample(kind, cycle_count, add))
+  0
+}
+
 fn main() -> u8 {
   // No command writes, renames or removes any file.
   claim never uses files except [files.read]
@@ -35,6 +52,7 @@ fn main() -> u8 {
   {
     match command {
       :inspect(journal) => run_inspect(journal.path())
+      :sample(kind, options) => run_sample(kind, options.cycles)
     }
   } catch e {
     io.report(error_code, "cellj: {e}")

@@ -107,3 +107,10 @@ test "a missing file, and a wrong command line" with scenarios {
     expect run_command("--help").stdout.contains("usage")
   })
 }
+
+test "a sample isn't written to a terminal" with scenarios {
+  with_tool(() => {
+    result = run_command("sample clean", has_terminal: true)
+    expect result.exit_code == 2 and not result.stdout.contains("CCJ1")
+  })
+}

@@ -31,3 +31,28 @@ test ! -s out
 
 expect_exit 0 "$PROGRAM" --help
 expect_text out usage
+
+# Inspects a sample of the given kind, and checks the exit code and that the file is untouched.
+inspect_sample() {
+  "$PROGRAM" sample "$1" > journal
+  cp journal before
+  expect_exit "$2" "$PROGRAM" inspect journal
+  cmp journal before
+}
+
+inspect_sample clean 0
+expect_text out '3     1990.000000     1987.500000  complete'
+inspect_sample torn 1
+expect_text out 'INCOMPLETE: torn tail'
+inspect_sample restart 1
+expect_text out 'INCOMPLETE: counter reset'
+inspect_sample corrupt 3
+expect_text out 'INCOMPLETE: corruption'
+expect_text out '4     1985.000000     1982.500000  complete'
+
+expect_exit 2 "$PROGRAM" sample clean --cycles 0
+
+# A report that can't be written is an error, whatever the journal holds.
+if [ -w /dev/full ]; then
+  expect_exit 2 sh -c '"$PROGRAM" inspect journal > /dev/full'
+fi
