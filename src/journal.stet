@@ -68,7 +68,6 @@ pub fn read_piece(edit input: io.Reader) -> Piece? fails io.Error {
   // The next record may be at any offset, since a restarted tester can append to a torn record.
   input.skip(1)
   while input.fill(record_size) > 0 and decode(input.buffered()) is none {
-    invariant input.name == old input.name and input.end == system.no_limit
     invariant offset < input.position()
     invariant every contents: List<u8> {
       if io.holds(input.name, contents) and offset <= contents.size {

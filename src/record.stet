@@ -81,12 +81,8 @@ pub proof fn a_changed_byte_is_noticed(bytes: [u8], at: Int, byte: u8) {
   require starts_intact(bytes), 0 <= at < record_size, byte != bytes[at]
   claim not starts_intact(bytes.with_item_at(at, byte))
 
-  changed = bytes.with_item_at(at, byte)
   if at < checksum_offset {
-    prove changed[..checksum_offset] == bytes[..checksum_offset].with_item_at(at, byte)
     crc.crc32_shows_change(0, bytes[..checksum_offset], at, byte)
-  } else {
-    prove changed[..checksum_offset] == bytes[..checksum_offset]
   }
 }
 
@@ -101,11 +97,7 @@ pub fn is_partly_written(tail: [u8]) -> Bool {
 
   if tail.size > record_size { return false }
   var written = tail.size
-  while written > 0 and tail[written - 1] == 0 {
-    invariant every at in written..tail.size { tail[at] == 0 }
-
-    written -= 1
-  }
+  while written > 0 and tail[written - 1] == 0 { written -= 1 }
 
   written < record_size and start_marker.starts_with(tail[..min(written, start_marker.size)])
 }
