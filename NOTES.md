@@ -12,3 +12,15 @@
 4. No charge is calculated across a counter reset, or across corruption.
 5. A cycle that may have lost charge is marked incomplete, so I can't mistake it for a weakening cell.
 6. A cycle's totals are its current integrated over time, and what went in never cancels what came out.
+
+## Other rules
+- A last record that was written to its end marker but fails its checksum is corruption, and not a torn tail.
+- Unreadable bytes at the end that are longer than one record are one corrupt stretch, even if they're all zeros or finish with a torn record.
+- A torn record that the tester later appended to is corruption, since it's now in the middle.
+- Two records with the same counter aren't a reset. No time passed between them.
+- Cycles are listed in the journal's order. A number that comes back after another gets a new row.
+- An empty file is a clean journal with no cycles.
+- If reading fails partway, no totals are printed.
+- A journal that's still growing is read up to the size that it had when it was opened.
+- Voltage is covered by the checksum, but isn't reported.
+- `sample` refuses to write to a terminal.
