@@ -21,6 +21,6 @@
 - Cycles are listed in the journal's order. A number that comes back after another gets a new row.
 - An empty file is a clean journal with no cycles.
 - If reading fails partway, no totals are printed.
-- A journal that's still growing is read up to the size that it had when it was opened.
+- A journal that's still growing is read up to the size that it had when it was opened. One that gets shorter before it has all been read is a read error.
 - Voltage is covered by the checksum, but isn't reported.
 - `sample` refuses to write to a terminal.

@@ -1,5 +1,6 @@
 // These tests run the real main on a simulated machine.
-import server/scenarios { CommandResult, read_file_bytes, run_command, write_file }
+import sim
+import server/scenarios { CommandResult, main_host, read_file_bytes, run_command, write_file }
 import ./record { Record, encode }
 
 fn with_tool(scene: fn()) { scenarios.run(main, autostart: false, scene) }
@@ -112,5 +113,83 @@ test "a sample isn't written to a terminal" with scenarios {
   with_tool(() => {
     result = run_command("sample clean", has_terminal: true)
     expect result.exit_code == 2 and not result.stdout.contains("CCJ1")
+  })
+}
+
+// Three cycles of 1,000 records, which is more than the reader takes in two reads.
+fn long_journal() -> List<u8> {
+  journal_of(List.filled_by(3000, minute => (u32(minute / 1000), minute, i32(600))))
+}
+
+fn inspect_journal(journal: [u8]) -> CommandResult {
+  write_file("journal", journal)
+  run_command("inspect journal")
+}
+
+// Inspects the journal, and calls `disturb` just before the program's file operation with this
+// number. Returns none if there were fewer operations than that.
+fn inspect_disturbed(journal: [u8], operation: Int, disturb: concurrent fn()) -> CommandResult? {
+  write_file("journal", journal)
+  (result, was_disturbed) = sim.pause_at_file_operation(
+    operation,
+    1m,
+    () => run_command("inspect journal"),
+    _ => {
+      disturb()
+      true
+    },
+  )
+
+  if was_disturbed is none { none } else { result }
+}
+
+// The first two operations open the journal and find its size, and the rest read it.
+const first_read = 3
+
+test "a read that fails after some records prints no totals" with scenarios {
+  var journal = long_journal()
+
+  // With this damage, the later reads are made during the search for the next intact record.
+  if each(false, true) {
+    journal = journal[..280] + List.filled(80_000, u8(0)) + journal[280..560]
+  }
+
+  with_tool(() => {
+    var operation = 1
+    while inspect_disturbed(
+      journal,
+      operation,
+      () => main_host().edit_disk(disk => disk.failing_calls = [0]),
+    ) is some(result) {
+      stderr = "cellj: \"journal\": the system reported an error\n"
+      expect result == CommandResult { exit_code: 2, stderr }
+      operation += 1
+    }
+
+    expect operation > first_read + 2  // So the second and third reads have both failed.
+  })
+}
+
+test "a journal that grows is read up to the size that it had when it was opened" with scenarios {
+  grown = long_journal()
+  opened = grown[..each(0, 28, 4096, 2900 * 28, 2900 * 28 + 13)]
+  with_tool(() => {
+    expected = inspect_journal(opened)
+    var operation = first_read
+    while inspect_disturbed(opened, operation, () => write_file("journal", grown)) is some(result) {
+      expect result == expected
+      operation += 1
+    }
+
+    expect operation > first_read
+  })
+}
+
+test "a journal that shrinks while it's read is an error, and not a shorter run" with scenarios {
+  journal = long_journal()
+  with_tool(() => {
+    operation = each(first_read, first_read + 1)
+    expect inspect_disturbed(journal, operation, () => write_file("journal", journal[..5600]))
+      == CommandResult { exit_code: 2, stderr: "cellj: \"journal\": it's busy\n" }
   })
 }
