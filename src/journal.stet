@@ -8,17 +8,21 @@ pub data Span { offset: Int, size: Int }
 
 pub type Piece = intact(Record) | corrupt(Span) | torn_tail(Span)
 
-// Whether `piece` is a true account of a journal's bytes from `start` up to `end`.
+// Whether `piece` is a true account of a journal's bytes from `start` up to `end`. Only one
+// piece fits any start.
 spec fn describes(piece: Piece, contents: [u8], start: Int, end: Int) -> Bool {
   0 <= start < end <= contents.size and match piece {
     :intact(record) => end == start + 28 and decode(contents[start..end]) == some(record)
     :corrupt(span) => span.offset == start
       and span.size == end - start
+      and not is_unfinished(contents[start..])
+      and (end == contents.size or starts_intact(contents[end..]))
       and every at in start..end { not starts_intact(contents[at..]) }
     :torn_tail(span) => span.offset == start
       and span.size == end - start
       and end == contents.size
       and span.size <= 28
+      and is_unfinished(contents[start..])
       and not starts_intact(contents[start..])
   }
 }
@@ -46,6 +50,16 @@ pub fn read_piece(edit input: io.Reader) -> Piece? fails io.Error {
         and (old input).position() < contents.size
         and is_unfinished(contents[(old input).position()..]) {
       result is some(:torn_tail(_))
+    }
+  }
+
+  // A last record that was written to its end is never excused as a torn tail.
+  claim every contents: List<u8> {
+    if succeeds
+        and io.holds(input.name, contents)
+        and (old input).position() + 28 <= contents.size
+        and contents[contents.size - 1] != 0 {
+      result is not some(:torn_tail(_))
     }
   }
 

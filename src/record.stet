@@ -60,9 +60,22 @@ pub spec fn starts_intact(bytes: [u8]) -> Bool {
     and bytes[27] == '\n'
 }
 
+// The number that 32 bits stand for in two's complement.
+spec fn signed(bits: Int) -> Int {
+  if bits < 1 << 31 { bits } else { bits - (1 << 32) }
+}
+
 // Reads the record that the bytes begin with. Returns none if it's cut short or damaged.
 pub fn decode(bytes: [u8]) -> Record? {
   claim (result is not none) == starts_intact(bytes)
+
+  // Each field is where the layout says. A round trip would pass with two of them swapped.
+  claim if result is some(record) {
+    record.cycle == little_endian(bytes[4..8])
+      and record.elapsed == little_endian(bytes[8..14])
+      and record.microamps == signed(little_endian(bytes[14..18]))
+      and record.microvolts == signed(little_endian(bytes[18..22]))
+  }
 
   if bytes.size < record_size or not bytes.starts_with(start_marker) { return none }
   if bytes[end_marker_offset..record_size] != end_marker { return none }
@@ -92,8 +105,8 @@ pub fn is_partly_written(tail: [u8]) -> Bool {
   // A record that was written to its end, or anything longer, is never excused as unfinished.
   claim if result { tail.size < 28 or (tail.size == 28 and tail[27] == 0) }
 
-  // Every unfinished record is recognized, wherever the write stopped.
-  claim if is_unfinished(tail) { result }
+  // Every unfinished record is recognized, wherever the write stopped, and nothing else is.
+  claim result == is_unfinished(tail)
 
   if tail.size > record_size { return false }
   var written = tail.size
@@ -107,7 +120,7 @@ pub fn is_partly_written(tail: [u8]) -> Bool {
 pub spec fn is_unfinished(tail: [u8]) -> Bool {
   tail.size <= 28 and any written in 0..28 {
     written <= tail.size
-      and (every at in 0..min(written, 4) { tail[at] == start_marker[at] })
+      and (every at in 0..min(written, 4) { tail[at] == "CCJ1"[at] })
       and (every at in written..tail.size { tail[at] == 0 })
   }
 }
