@@ -53,6 +53,14 @@ pub fn Totals.interrupt(edit self, damage: Loss) {
   claim keeps_marks(old @cycles, @cycles)
   claim if @cycles.size > 0 { @cycles[@cycles.size - 1].losses.has(damage) }
 
+  // No other cycle is marked, and no other reason is given.
+  claim every at, cycle in @cycles {
+    every loss: Loss {
+      cycle.losses.has(loss)
+        == ((old @cycles)[at].losses.has(loss) or (at == @cycles.size - 1 and loss == damage))
+    }
+  }
+
   @damage = damage
   if @cycles.size > 0 { @cycles[@cycles.size - 1].losses.push_unique(damage) }
 }
@@ -79,7 +87,17 @@ pub fn Totals.add(edit self, record: Record) {
     @cycles[@cycles.size - 1].losses.size > 0
   }
 
-  // Otherwise each end of the interval adds its half to its own cycle, and nothing is marked.
+  // They're given every reason for the break and no other, and earlier reasons stay.
+  claim every at, cycle in @cycles {
+    every loss: Loss {
+      is_reason = old @damage == some(loss)
+        or (old @previous is some(earlier) and shows_loss(earlier, record, loss))
+      was_marked = at < before.size and before[at].losses.has(loss)
+      cycle.losses.has(loss) == (was_marked or (at >= before.size - 1 and is_reason))
+    }
+  }
+
+  // With no break, each end of the interval adds its half to its own cycle, and nothing is marked.
   claim if is_unbroken and old @previous is some(earlier) {
     every at, cycle in @cycles {
       was = if at < before.size { before[at] } else { Cycle { number: record.cycle } }
@@ -116,10 +134,22 @@ fn Cycle.add_half(edit self, microamps: i32, interval: Milliseconds, losses: [Lo
   claim @charge_in == old @charge_in + max(Int(microamps), 0) * interval
   claim @charge_out == old @charge_out - min(Int(microamps), 0) * interval
   claim if losses.size == 0 { @losses == old @losses } else { @losses.size > 0 }
+  claim every loss: Loss {
+    @losses.has(loss) == ((old @losses).has(loss) or losses.has(loss))
+  }
 
   charge = i128(microamps) * interval
   if charge >= 0 { @charge_in += charge } else { @charge_out -= charge }
   for loss in losses { @losses.push_unique(loss) }
+}
+
+// Whether the numbers in two records, one read after the other, show this kind of loss.
+pub spec fn shows_loss(earlier: Record, later: Record, loss: Loss) -> Bool {
+  match loss {
+    :counter_reset => later.elapsed < earlier.elapsed
+    :cycle_jump => later.cycle != earlier.cycle and later.cycle != earlier.cycle + 1
+    :corruption | :torn_tail => false
+  }
 }
 
 // Whether the old cycles have the same totals, and any new one has none.

@@ -42,6 +42,21 @@ test "a cycle number that comes round again isn't added to the earlier cycle" {
   expect cycles.map(cycle => cycle.losses.size) == [0, 2, 2]
 }
 
+test "a cycle keeps each of its reasons, once and in the order that they were found" {
+  var totals = Totals.new()
+  for elapsed in [30, 20, 10] {
+    totals.add(Record { cycle: 1, elapsed, microamps: 1, microvolts: 0 })
+    if elapsed < 30 { totals.interrupt(:corruption) }
+  }
+
+  totals.add(Record { cycle: 5, elapsed: 40, microamps: 1, microvolts: 0 })
+  totals.interrupt(:torn_tail)
+  expect totals.cycles == [
+    Cycle { number: 1, losses: [:counter_reset, :corruption, :cycle_jump] },
+    Cycle { number: 5, losses: [:corruption, :cycle_jump, :torn_tail] },
+  ]
+}
+
 test "the largest current for the longest time is exact" {
   longest = (1 << 48) - 1
   expect cycles_of([(1, 0, i32.min_value()), (1, longest, i32.min_value())])
