@@ -1,8 +1,10 @@
 // Reads a whole journal, and collects its cycles' totals and everything that's wrong with it.
 import io
+import system
 import ./cycles { Totals, is_counter_reset, is_cycle_jump }
-import ./journal { Piece, Span, read_piece }
+import ./journal { Part, Piece, Span, covers, read_piece }
 import ./record { Milliseconds, Record }
+import ./rules { findings_of, latest_record }
 
 pub type Finding =
   | corruption(Span)
@@ -16,16 +18,34 @@ pub type Inspection {
   pub readonly totals: Totals,
   pub readonly findings: List<Finding> = [],  // in the journal's order
   pub readonly record_count: Int = 0,
+  pub readonly parts: ProofOnly<List<Part>> = proof_only([]),  // all that has been read
 }
+  claim @findings == findings_of(@parts)
+  claim @record_count == @parts.count(part => part.piece is :intact(_))
+  claim @totals.previous == latest_record(@parts)
 
 pub fn inspect(path: Path) -> Inspection fails io.Error {
   claim never uses files except [files.read]
 
+  // Every byte is accounted for. Inspection's own claims say what's made of each part.
+  claim every contents: List<u8> {
+    if succeeds and io.holds(path.display(), contents) {
+      covers(result.parts, contents, contents.size)
+    }
+  }
+
   var input = io.reader(path), inspection = Inspection { totals: Totals.new() }
   loop {
+    invariant input.name == path.display() and input.end == system.no_limit
+    invariant every contents: List<u8> {
+      if io.holds(path.display(), contents) {
+        input.position() <= contents.size and covers(inspection.parts, contents, input.position())
+      }
+    }
+
     offset = input.position()
     piece = read_piece(edit input) else return inspection
-    inspection.add(piece, offset)
+    inspection.add(piece, offset, proof_only(input.position()))
   }
 }
 
@@ -34,10 +54,13 @@ pub fn Inspection.verdict(self) -> Verdict {
   if @findings.is_empty() { :clean } else { :interrupted }
 }
 
-fn Inspection.add(edit self, piece: Piece, offset: Int) {
+fn Inspection.add(edit self, piece: Piece, offset: Int, end: ProofOnly<Int>) {
+  claim @parts == old @parts + [Part { piece, start: offset, end }]
+
+  @parts = proof_only(@parts + [Part { piece, start: offset, end }])
   match piece {
     :intact(record) => {
-      @note_breaks(record, offset)
+      if @totals.previous is some(earlier) { note_breaks(edit @findings, earlier, record, offset) }
       @totals.add(record)
       @record_count += 1
     }
@@ -52,13 +75,12 @@ fn Inspection.add(edit self, piece: Piece, offset: Int) {
   }
 }
 
-fn Inspection.note_breaks(edit self, record: Record, offset: Int) {
-  earlier = @totals.previous else return
-  if is_counter_reset(earlier, record) {
-    @findings.push(:counter_reset(offset, earlier.elapsed, record.elapsed))
+fn note_breaks(edit findings: List<Finding>, earlier: Record, later: Record, offset: Int) {
+  if is_counter_reset(earlier, later) {
+    findings.push(:counter_reset(offset, earlier.elapsed, later.elapsed))
   }
 
-  if is_cycle_jump(earlier, record) {
-    @findings.push(:cycle_jump(offset, earlier.cycle, record.cycle))
+  if is_cycle_jump(earlier, later) {
+    findings.push(:cycle_jump(offset, earlier.cycle, later.cycle))
   }
 }

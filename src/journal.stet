@@ -10,7 +10,7 @@ pub type Piece = intact(Record) | corrupt(Span) | torn_tail(Span)
 
 // Whether `piece` is a true account of a journal's bytes from `start` up to `end`. Only one
 // piece fits any start.
-spec fn describes(piece: Piece, contents: [u8], start: Int, end: Int) -> Bool {
+pub spec fn describes(piece: Piece, contents: [u8], start: Int, end: Int) -> Bool {
   0 <= start < end <= contents.size and match piece {
     :intact(record) => end == start + 28 and decode(contents[start..end]) == some(record)
     :corrupt(span) => span.offset == start
@@ -25,6 +25,21 @@ spec fn describes(piece: Piece, contents: [u8], start: Int, end: Int) -> Bool {
       and is_unfinished(contents[start..])
       and not starts_intact(contents[start..])
   }
+}
+
+// A piece and the bytes that it was read from. Only claims use this.
+pub data Part { piece: Piece, start: Int, end: Int }
+
+// Whether the parts are a true account of the first `size` bytes, with no gap and no overlap.
+pub spec fn covers(parts: [Part], contents: [u8], size: Int) -> Bool {
+  size == end_of(parts, parts.size) and every at, part in parts {
+    part.start == end_of(parts, at) and describes(part.piece, contents, part.start, part.end)
+  }
+}
+
+// Where the first `count` parts end.
+pub spec fn end_of(parts: [Part], count: Int) -> Int {
+  if 0 < count <= parts.size { parts[count - 1].end } else { 0 }
 }
 
 // Returns the next piece, or none at the end of the journal.
