@@ -1,10 +1,14 @@
 // Reads a whole journal, and collects its cycles' totals and everything that's wrong with it.
+part proofs/inspection
+
 import io
 import system
 import ./cycles { Totals, is_counter_reset, is_cycle_jump }
-import ./journal { Part, Piece, Span, covers, read_piece }
-import ./record { Milliseconds, Record }
-import ./rules { findings_of, latest_record }
+import ./journal { Part, Piece, Span, covers, end_of, read_piece }
+import ./record { Milliseconds, Record, is_unfinished, starts_intact }
+import ./rules {
+  begins_with_records, carries_on, findings_of, is_clean, is_undamaged, latest_record, record_at,
+}
 
 pub type Finding =
   | corruption(Span)
@@ -32,6 +36,35 @@ pub fn inspect(path: Path) -> Inspection fails io.Error {
     if succeeds and io.holds(path.display(), contents) {
       covers(result.parts, contents, contents.size)
     }
+  }
+
+  // Damage is never passed off as anything milder, and there are no false alarms.
+  claim every contents: List<u8> {
+    if succeeds and io.holds(path.display(), contents) {
+      (result.verdict() == :corrupt) == not is_undamaged(contents)
+        and (result.verdict() == :clean) == is_clean(contents)
+    }
+  } by {
+    corrupt_means_damaged(result, contents)
+    clean_means_clean(result, contents)
+  }
+
+  // Every record before a torn tail is recovered, and the tail is reported.
+  claim every contents: List<u8> {
+    every count in 0..contents.size {
+      if succeeds
+          and io.holds(path.display(), contents)
+          and begins_with_records(contents, count)
+          and count * 28 < contents.size
+          and is_unfinished(contents[count * 28..]) {
+        result.record_count == count
+          and result.findings.last() is some(:torn_tail(span))
+          and span.offset == count * 28
+          and span.size == contents.size - count * 28
+      }
+    }
+  } by {
+    torn_tail_is_reported(result, contents, count)
   }
 
   var input = io.reader(path), inspection = Inspection { totals: Totals.new() }

@@ -1,0 +1,85 @@
+// The lemmas that lead from a journal's parts to inspect's claims about its bytes.
+part of inspection
+
+// Up to the first damage, the parts are the journal's slots of 28 bytes.
+proof fn intact_parts_are_slots(parts: [Part], contents: [u8], count: Int) {
+  require covers(parts, contents, contents.size), 0 <= count <= parts.size
+  require every n in 0..count { parts[n].piece is :intact(_) }
+  claim end_of(parts, count) == count * 28
+  claim begins_with_records(contents, count)
+  claim every n in 0..count {
+    parts[n].piece is :intact(record) and record_at(contents, n) == some(record)
+  }
+
+  if count > 0 { intact_parts_are_slots(parts, contents, count - 1) }
+}
+
+// And the other way round.
+proof fn intact_slots_are_parts(parts: [Part], contents: [u8], count: Int) {
+  require covers(parts, contents, contents.size), begins_with_records(contents, count)
+  claim count <= parts.size and end_of(parts, count) == count * 28
+  claim every n in 0..count { parts[n].piece is :intact(_) }
+
+  if count > 0 { intact_slots_are_parts(parts, contents, count - 1) }
+}
+
+proof fn corruption_is_listed(parts: [Part]) {
+  claim findings_of(parts).any(finding => finding is :corruption(_))
+    == any part in parts { part.piece is :corrupt(_) }
+
+  if parts.size > 0 { corruption_is_listed(parts[..parts.size - 1]) }
+}
+
+proof fn no_findings_means_no_breaks(parts: [Part]) {
+  claim findings_of(parts).is_empty() == every n, part in parts {
+    part.piece is :intact(later)
+      and (n == 0 or (parts[n - 1].piece is :intact(earlier) and carries_on(earlier, later)))
+  }
+
+  if parts.size > 0 { no_findings_means_no_breaks(parts[..parts.size - 1]) }
+}
+
+proof fn corrupt_means_damaged(inspection: Inspection, contents: [u8]) {
+  require covers(inspection.parts, contents, contents.size)
+  claim (inspection.verdict() == :corrupt) == not is_undamaged(contents)
+
+  parts = inspection.parts
+  corruption_is_listed(parts)
+  first_damage = parts.find_where(part => part.piece is not :intact(_)) else parts.size
+  intact_parts_are_slots(parts, contents, first_damage)
+  prove every count in 0..=contents.size {
+    if begins_with_records(contents, count) and is_unfinished(contents[count * 28..]) {
+      every part in parts { part.piece is not :corrupt(_) }
+    }
+  } by {
+    intact_slots_are_parts(parts, contents, count)
+
+    // Only the unfinished record can follow them. Saying so shortens the search.
+    prove if count < parts.size {
+      parts[count].piece is :torn_tail(_) and parts.size == count + 1
+    }
+  }
+}
+
+proof fn clean_means_clean(inspection: Inspection, contents: [u8]) {
+  require covers(inspection.parts, contents, contents.size)
+  claim (inspection.verdict() == :clean) == is_clean(contents)
+
+  parts = inspection.parts
+  no_findings_means_no_breaks(parts)
+  if is_clean(contents) { intact_slots_are_parts(parts, contents, contents.size / 28) }
+  if parts.all(part => part.piece is :intact(_)) {
+    intact_parts_are_slots(parts, contents, parts.size)
+  }
+}
+
+proof fn torn_tail_is_reported(inspection: Inspection, contents: [u8], count: Int) {
+  require covers(inspection.parts, contents, contents.size), begins_with_records(contents, count)
+  require count * 28 < contents.size, is_unfinished(contents[count * 28..])
+  claim inspection.record_count == count
+  claim inspection.findings.last() is some(:torn_tail(span))
+    and span.offset == count * 28
+    and span.size == contents.size - count * 28
+
+  intact_slots_are_parts(inspection.parts, contents, count)
+}
