@@ -28,7 +28,7 @@ pub data Cycle {
 pub type Totals {
   pub readonly cycles: List<Cycle> = [],
   pub readonly previous: Record? = none,
-  damage: Loss? = none,  // what has interrupted the journal since the previous record
+  pub readonly damage: Loss? = none,  // what has interrupted the journal since the previous record
 }
   claim match @previous {
     some(record) => @cycles.size > 0 and @cycles[@cycles.size - 1].number == record.cycle

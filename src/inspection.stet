@@ -3,11 +3,12 @@ part proofs/inspection
 
 import io
 import system
-import ./cycles { Totals, is_counter_reset, is_cycle_jump }
+import ./cycles { Loss, Totals, is_counter_reset, is_cycle_jump }
 import ./journal { Part, Piece, Span, covers, end_of, read_piece }
 import ./record { Milliseconds, Record, is_unfinished, starts_intact }
 import ./rules {
-  begins_with_records, carries_on, findings_of, is_clean, is_undamaged, latest_record, record_at,
+  begins_with_records, carries_on, charge_of, has_loss, is_joined, last_damage, row_count, row_of,
+  findings_of, is_clean, is_undamaged, latest_record, record_at,
 }
 
 pub type Finding =
@@ -26,7 +27,22 @@ pub type Inspection {
 }
   claim @findings == findings_of(@parts)
   claim @record_count == @parts.count(part => part.piece is :intact(_))
-  claim @totals.previous == latest_record(@parts)
+  claim @totals.previous == latest_record(@parts) and @totals.damage == last_damage(@parts)
+
+  // Each record belongs to a row with its number, whose totals and marks follow from the parts.
+  claim @totals.cycles.size == row_count(@parts)
+  claim every n, part in @parts {
+    if part.piece is :intact(record) {
+      @totals.cycles.get(row_of(@parts, n)) is some(cycle) and cycle.number == record.cycle
+    }
+  }
+  claim every row, cycle in @totals.cycles {
+    cycle.charge_in == charge_of(@parts, row, :inward)
+      and cycle.charge_out == charge_of(@parts, row, :outward)
+  }
+  claim every row, cycle in @totals.cycles {
+    every loss: Loss { cycle.losses.has(loss) == has_loss(@parts, row, loss) }
+  }
 
 pub fn inspect(path: Path) -> Inspection fails io.Error {
   claim never uses files except [files.read]
@@ -65,6 +81,20 @@ pub fn inspect(path: Path) -> Inspection fails io.Error {
     }
   } by {
     torn_tail_is_reported(result, contents, count)
+  }
+
+  // A cycle with no mark has lost nothing: each of its records is joined to the bytes on each side.
+  claim if succeeds {
+    every n, part in result.parts {
+      if part.piece is :intact(_)
+          and result.totals.cycles.get(row_of(result.parts, n)) is some(cycle)
+          and cycle.losses.is_empty() {
+        (n == 0 or is_joined(result.parts, n - 1))
+          and (n == result.parts.size - 1 or is_joined(result.parts, n))
+      }
+    }
+  } by {
+    a_break_is_a_loss(result.parts, n)
   }
 
   var input = io.reader(path), inspection = Inspection { totals: Totals.new() }

@@ -1,6 +1,6 @@
 // What an inspection has to find, in terms of a journal's bytes and its parts. Only claims use this
 // module.
-import ./cycles { shows_loss }
+import ./cycles { Loss, shows_loss }
 import ./inspection { Finding }
 import ./journal { Part }
 import ./record { Record, decode, is_unfinished, starts_intact }
@@ -64,4 +64,80 @@ pub spec fn findings_at(part: Part, previous: Record?) -> [Finding] {
         + (if shows_loss(earlier, later, :cycle_jump) { [jump] } else { [] })
     }
   }
+}
+
+// How many rows the report has. A row starts wherever the cycle number changes.
+pub spec fn row_count(parts: [Part]) -> Int {
+  claim result >= 0 and (result == 0) == (latest_record(parts) is none)
+
+  last = parts.last() else return 0
+  before = parts[..parts.size - 1]
+  starts_row = last.piece is :intact(record) and latest_record(before)?.cycle != record.cycle
+  row_count(before) + if starts_row { 1 } else { 0 }
+}
+
+// The row of the record that's the nth part.
+pub spec fn row_of(parts: [Part], n: Int) -> Int {
+  if 0 <= n < parts.size { row_count(parts[..n + 1]) - 1 } else { -1 }
+}
+
+// Whether the nth part and the next are both intact records, with no break between them.
+pub spec fn is_joined(parts: [Part], n: Int) -> Bool {
+  0 <= n < parts.size - 1
+    and parts[n].piece is :intact(earlier)
+    and parts[n + 1].piece is :intact(later)
+    and carries_on(earlier, later)
+}
+
+// A row's charge in one direction. Only records that are joined have any between them.
+pub spec fn charge_of(parts: [Part], row: Int, direction: Direction) -> Int {
+  claim if row >= row_count(parts) { result == 0 }
+
+  if parts.size < 2 { return 0 }
+  before = parts[..parts.size - 1]
+  so_far = charge_of(before, row, direction)
+  :intact(earlier) = parts[parts.size - 2].piece else return so_far
+  :intact(later) = parts[parts.size - 1].piece else return so_far
+  if not carries_on(earlier, later) { return so_far }
+
+  interval = later.elapsed - earlier.elapsed
+  so_far
+    + (if row == row_count(before) - 1 { flow(earlier, direction) * interval } else { 0 })
+    + (if row == row_count(parts) - 1 { flow(later, direction) * interval } else { 0 })
+}
+
+pub type Direction = inward | outward
+
+// The current that flows this way, which is none if it flows the other way.
+pub spec fn flow(record: Record, direction: Direction) -> Int {
+  match direction {
+    :inward => max(Int(record.microamps), 0)
+    :outward => -min(Int(record.microamps), 0)
+  }
+}
+
+// The damage that the parts end in, if any.
+pub spec fn last_damage(parts: [Part]) -> Loss? {
+  last = parts.last() else return none
+  match last.piece {
+    :intact(_) => none
+    :corrupt(_) => :corruption
+    :torn_tail(_) => :torn_tail
+  }
+}
+
+// Whether a row has this loss. Each break counts against the rows on both sides of it.
+pub spec fn has_loss(parts: [Part], row: Int, loss: Loss) -> Bool {
+  claim if result { row < row_count(parts) }
+
+  last = parts.last() else return false
+  before = parts[..parts.size - 1]
+  is_found_here = if last.piece is :intact(later) {
+    last_damage(before) == some(loss)
+      or (latest_record(before) is some(earlier) and shows_loss(earlier, later, loss))
+  } else {
+    last_damage(parts) == some(loss)
+  }
+
+  has_loss(before, row, loss) or (is_found_here and row_count(before) - 1 <= row < row_count(parts))
 }
