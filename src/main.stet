@@ -2,7 +2,8 @@
 import cli
 import io
 import ./inspection { Verdict, inspect }
-import ./report { write_report }
+import ./report { print_report, report_of }
+import ./rules { is_clean, is_undamaged }
 import ./sample { CycleCount, Kind, write_sample }
 
 // Totals the charge of each cycle in a battery tester's journal.
@@ -27,10 +28,28 @@ table exit_code(verdict: Verdict) -> u8 {
 }
 
 fn run_inspect(journal: Path) -> u8 {
+  claim never uses files except [files.read]
+
   // Nothing is printed until it has all been read, so a read error can't pass for the journal's
   // end.
+  claim if inspect failed { fails and io.printed() == "".bytes }
+
+  // Then it prints that journal's report, and nothing else.
+  claim if succeeds {
+    any inspect(path) returned inspection {
+      path == journal and io.printed() == report_of(inspection)
+    }
+  }
+
+  // The exit code follows from the file's bytes.
+  claim every contents: List<u8> {
+    if succeeds and io.holds(journal.display(), contents) {
+      result == if is_clean(contents) { 0 } else if is_undamaged(contents) { 1 } else { 3 }
+    }
+  }
+
   inspection = inspect(journal)
-  io.with_stdout(add => write_report(inspection, line => add("{line}\n")))
+  print_report(inspection)
   exit_code(inspection.verdict())
 }
 
@@ -47,6 +66,10 @@ fn run_sample(kind: Kind, cycle_count: CycleCount) -> u8 {
 fn main() -> u8 {
   // No command writes, renames or removes any file.
   claim never uses files except [files.read]
+
+  // An inspection's exit code is passed on, and its failure is never taken for a verdict.
+  claim every run_inspect(_) returned code { result == code }
+  claim if run_inspect failed { result == 2 }
 
   command = cli.read<Command>("cellj") catch e { return cli.report(e) }
   {

@@ -1,4 +1,5 @@
 // Words an inspection for the terminal.
+import io
 import ./cycles { Charge, Cycle }
 import ./inspection { Finding, Inspection }
 import ./journal { Span }
@@ -7,19 +8,63 @@ import ./record { Milliseconds }
 // A nanoamp-hour is 3,600 microamp-milliseconds, and a Charge counts halves of those.
 const charge_per_nanoamp_hour = 2 * 3600
 
-// Passes each line of the report to `print`.
-pub fn write_report<E>(inspection: Inspection, print: fn(Str) fails E) {
-  cycles = inspection.totals.cycles
-  if not cycles.is_empty() {
-    print(row("cycle", "in (mAh)", "out (mAh)", "status"))
-    for at, cycle in cycles { print(cycle_row(cycle, is_last: at == cycles.size - 1)) }
+// The whole report: a line for each cycle and for each finding, in order, and then the summary.
+pub spec fn report_of(inspection: Inspection) -> [u8] {
+  table_of(inspection.totals.cycles) + list_of(inspection.findings) + line(summary(inspection))
+}
 
-    print("")
+spec fn table_of(cycles: [Cycle]) -> [u8] {
+  last = cycles.last() else return []
+  line(heading())
+    + rows_of(cycles[..cycles.size - 1])
+    + line(cycle_row(last, is_last: true))
+    + line("")
+}
+
+spec fn rows_of(cycles: [Cycle]) -> [u8] {
+  cycles.flat_map(cycle => "{cycle_row(cycle, is_last: false)}\n".bytes)
+}
+
+spec fn list_of(findings: [Finding]) -> [u8] {
+  findings.flat_map(finding => "{describe(finding)}\n".bytes)
+}
+
+spec fn line(text: Str) -> [u8] { text.bytes + ['\n'] }
+
+pub fn print_report(inspection: Inspection) fails io.Error {
+  claim if succeeds { io.printed() == report_of(inspection) }
+
+  cycles = inspection.totals.cycles
+  if cycles.last() is some(last) {
+    print_line(heading())
+    print_earlier_cycles(cycles[..cycles.size - 1])
+    print_line(cycle_row(last, is_last: true))
+    print_line("")
   }
 
-  for finding in inspection.findings { print(describe(finding)) }
-  print(summary(inspection))
+  print_findings(inspection.findings)
+  print_line(summary(inspection))
 }
+
+fn print_earlier_cycles(cycles: [Cycle]) fails io.Error {
+  claim if succeeds { io.printed() == rows_of(cycles) }
+
+  io.with_stdout(add => for cycle in cycles { add("{cycle_row(cycle, is_last: false)}\n") })
+}
+
+fn print_findings(findings: [Finding]) fails io.Error {
+  claim if succeeds { io.printed() == list_of(findings) }
+
+  io.with_stdout(add => for finding in findings { add("{describe(finding)}\n") })
+}
+
+fn print_line(text: Str) fails io.Error {
+  claim if succeeds { io.printed() == line(text) }
+
+  io.with_stdout(add => add("{text}\n"))
+}
+
+fn heading() -> Text { row("cycle", "in (mAh)", "out (mAh)", "status") }
 
 fn row(cycle: Str, charge_in: Str, charge_out: Str, status: Str) -> Text {
   "{cycle.pad_start(5)}  {charge_in.pad_start(14)}  {charge_out.pad_start(14)}  {status}"
@@ -31,8 +76,23 @@ fn cycle_row(cycle: Cycle, is_last: Bool) -> Text {
   row("{cycle.number}", charge_in, charge_out, status(cycle, is_last))
 }
 
+// Each column shows what its heading says. As a claim of cycle_row, this would swamp the proof of
+// print_report.
+pub proof fn a_row_shows_its_cycle(cycle: Cycle, is_last: Bool) {
+  claim cycle_row(cycle, is_last)
+    == "{cycle.number}".pad_start(5)
+      + "  {milliamp_hours(cycle.charge_in).pad_start(14)}"
+      + "  {milliamp_hours(cycle.charge_out).pad_start(14)}"
+      + "  {status(cycle, is_last)}"
+}
+
 // Nothing in a journal shows that its last cycle finished, so that one is never called complete.
 fn status(cycle: Cycle, is_last: Bool) -> Text {
+  // A cycle with a loss is never called complete or open.
+  claim result.starts_with("INCOMPLETE: ") == (cycle.losses.size > 0)
+  claim (result == "complete") == (cycle.losses.size == 0 and not is_last)
+  claim result.starts_with("open") == (cycle.losses.size == 0 and is_last)
+
   if not cycle.losses.is_empty() {
     return "INCOMPLETE: {cycle.losses.map(loss => loss.description).join(", ")}"
   }
@@ -41,6 +101,11 @@ fn status(cycle: Cycle, is_last: Bool) -> Text {
 }
 
 fn milliamp_hours(charge: Charge) -> Text {
+  // It's rounded to the nearest millionth. One mAh is 3,600,000,000 microamp-milliseconds.
+  spec millionths = (charge * 1_000_000 + 3_600_000_000) / (2 * 3_600_000_000)
+  claim result
+    == signed_decimal(millionths / 1_000_000) + ['.'] + zero_padded(millionths % 1_000_000, 6)
+
   nanoamp_hours = charge.div_round(charge_per_nanoamp_hour, :half_up) else never
   "{nanoamp_hours / 1_000_000}.{Int(nanoamp_hours % 1_000_000).zero_pad(6)}"
 }
