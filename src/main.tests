@@ -88,6 +88,50 @@ test "a missing cycle" with scenarios {
   expect_report(journal_of([(1, 0, 600), (3, 300, 600)]), 1, report)
 }
 
+test "every kind of finding, and every reason for each cycle" with scenarios {
+  journal = concat([
+    journal_of([(6, 0, 600), (6, 10, 600), (7, 10, -600)]),
+    encode(Record { cycle: 7, elapsed: 606_007, microamps: -600_000, microvolts: 0 }),
+    "x",
+    encode(Record { cycle: 1, elapsed: 45, microamps: 0, microvolts: 0 }),
+    "C",
+  ])
+  report = """
+    cycle        in (mAh)       out (mAh)  status
+        6      100.000000        0.000000  complete
+        7        0.000000        1.001167  INCOMPLETE: corruption, counter reset, cycle number jump
+        1        0.000000        0.000000  INCOMPLETE: corruption, counter reset, cycle number jump, torn tail
+
+    CORRUPTION at byte 112: skipped 1 damaged byte
+    counter reset at byte 113: fell from 606.007 s to 0.045 s
+    cycle number jump at byte 113: from 7 to 1
+    torn tail at byte 141: ignored a partly written record of 1 byte
+    Read 5 intact records. The journal is corrupt.
+    """
+  expect_report(journal, 3, report)
+}
+
+test "a finished last record that fails its checksum isn't a torn tail" with scenarios {
+  var journal = journal_of([(1, 0, 600), (1, 10, 600)])
+  journal[42] ^= 1
+  report = """
+    cycle        in (mAh)       out (mAh)  status
+        1        0.000000        0.000000  INCOMPLETE: corruption
+
+    CORRUPTION at byte 28: skipped 28 damaged bytes
+    Read 1 intact record. The journal is corrupt.
+    """
+  expect_report(journal, 3, report)
+}
+
+test "a journal whose only record is torn" with scenarios {
+  report = """
+    torn tail at byte 0: ignored a partly written record of 27 bytes
+    Read 0 intact records. The run was interrupted, but no corruption was found.
+    """
+  expect_report(two_cycles()[..27], 1, report)
+}
+
 test "an empty journal" with scenarios {
   expect_report([], 0, "Read 0 intact records. No damage or resets found.")
 }

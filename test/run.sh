@@ -50,6 +50,14 @@ inspect_sample corrupt 3
 expect_text out 'INCOMPLETE: corruption'
 expect_text out '4     1985.000000     1982.500000  complete'
 
+# A pause in a pipe, between records or partway through one, isn't the journal's end.
+mv out expected
+for size in 28 40; do
+  { head -c "$size" journal; sleep 0.2; tail -c "+$((size + 1))" journal; } |
+    expect_exit 3 "$PROGRAM" inspect /dev/stdin
+  cmp out expected
+done
+
 expect_exit 2 "$PROGRAM" sample clean --cycles 0
 
 # A report that can't be written is an error, whatever the journal holds.
