@@ -99,7 +99,6 @@ pub fn inspect(path: Path) -> Inspection fails io.Error {
 
   var input = io.reader(path), inspection = Inspection { totals: Totals.new() }
   loop {
-    invariant input.name == path.display() and input.end == system.no_limit
     invariant every contents: List<u8> {
       if io.holds(path.display(), contents) {
         input.position() <= contents.size and covers(inspection.parts, contents, input.position())

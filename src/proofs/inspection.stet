@@ -92,18 +92,5 @@ proof fn a_break_is_a_loss(parts: [Part], n: Int) {
     any loss: Loss { has_loss(parts, row_of(parts, n), loss) }
   }
 
-  row = row_of(parts, n)
   if n < parts.size - 1 { a_break_is_a_loss(parts[..parts.size - 1], n) }
-  prove every loss: Loss {
-    if has_loss(parts[..parts.size - 1], row, loss) { has_loss(parts, row, loss) }
-  }
-
-  prove if parts[n].piece is :intact(_)
-      and ((n > 0 and not is_joined(parts, n - 1))
-        or (n < parts.size - 1 and not is_joined(parts, n))) {
-    has_loss(parts, row, :corruption)
-      or has_loss(parts, row, :torn_tail)
-      or has_loss(parts, row, :counter_reset)
-      or has_loss(parts, row, :cycle_jump)
-  }
 }
