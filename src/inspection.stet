@@ -7,8 +7,8 @@ import ./cycles { Loss, Totals, is_counter_reset, is_cycle_jump }
 import ./journal { Part, Piece, Span, covers, end_of, read_piece }
 import ./record { Milliseconds, Record, is_unfinished, starts_intact }
 import ./rules {
-  begins_with_records, carries_on, charge_of, has_loss, is_joined, last_damage, row_count, row_of,
-  findings_of, is_clean, is_undamaged, latest_record, record_at,
+  begins_with_records, carries_on, charge_of, findings_of, has_loss, is_clean, is_joined,
+  is_undamaged, last_damage, latest_record, record_at, row_count, row_of,
 }
 
 pub type Finding =
@@ -47,6 +47,9 @@ pub type Inspection {
 pub fn inspect(path: Path) -> Inspection fails io.Error {
   claim never uses files except [files.read]
 
+  // It fails exactly when the file can't be opened or read, and never because of what's in it.
+  claim fails == (io.reader failed or io.Reader.fill failed)
+
   // Every byte is accounted for. Inspection's own claims say what's made of each part.
   claim every contents: List<u8> {
     if succeeds and io.holds(path.display(), contents) {
@@ -83,7 +86,8 @@ pub fn inspect(path: Path) -> Inspection fails io.Error {
     torn_tail_is_reported(result, contents, count)
   }
 
-  // A cycle with no mark has lost nothing: each of its records is joined to the bytes on each side.
+  // In a cycle with no mark, every record has an intact neighbor on each side, with no break
+  // between them, unless the file ends there.
   claim if succeeds {
     every n, part in result.parts {
       if part.piece is :intact(_)
@@ -99,6 +103,8 @@ pub fn inspect(path: Path) -> Inspection fails io.Error {
 
   var input = io.reader(path), inspection = Inspection { totals: Totals.new() }
   loop {
+    // A failure leaves the loop. Saying so shortens the search.
+    invariant io.reader never failed and io.Reader.fill never failed
     invariant every contents: List<u8> {
       if io.holds(path.display(), contents) {
         input.position() <= contents.size and covers(inspection.parts, contents, input.position())

@@ -47,6 +47,7 @@ pub fn read_piece(edit input: io.Reader) -> Piece? fails io.Error {
   require input.end == system.no_limit
 
   claim never uses files except [files.read]
+  claim fails == (io.Reader.fill failed)
 
   // Reading stops only at the real end of the file, and never passes over an intact record.
   claim every contents: List<u8> {

@@ -67,6 +67,14 @@ fn main() -> u8 {
   // No command writes, renames or removes any file.
   claim never uses files except [files.read]
 
+  // The journal that's inspected is the one that was named.
+  claim after cli.read<Command>(_, _, _, _, _) returned :inspect(_) { run_inspect called }
+  claim before run_inspect(path) {
+    any cli.read<Command>(_, _, _, _, _) returned asked {
+      asked is :inspect(file) and path == file.path()
+    }
+  }
+
   // An inspection's exit code is passed on, and its failure is never taken for a verdict.
   claim every run_inspect(_) returned code { result == code }
   claim if run_inspect failed { result == 2 }

@@ -134,6 +134,20 @@ fn summary(inspection: Inspection) -> Text {
   "Read {inspection.record_count.with_noun("intact record", "intact records")}. {verdict}"
 }
 
+pub proof fn damage_is_called_by_its_name(finding: Finding) {
+  claim describe(finding).starts_with("CORRUPTION") == (finding is :corruption(_))
+  claim describe(finding).starts_with("torn tail") == (finding is :torn_tail(_))
+}
+
+pub proof fn the_summary_gives_the_verdict(inspection: Inspection) {
+  claim match inspection.verdict() {
+    :clean => summary(inspection).ends_with("No damage or resets found.")
+    :interrupted => summary(inspection).ends_with("interrupted, but no corruption was found.")
+    :corrupt => summary(inspection).ends_with("is corrupt.")
+      or summary(inspection).ends_with("is corrupt, or isn't a journal.")
+  }
+}
+
 test "charge is rounded to the nearest nanoamp-hour" {
   expect milliamp_hours(0) == "0.000000"
   expect milliamp_hours(3599) == "0.000000" and milliamp_hours(3600) == "0.000001"
