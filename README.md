@@ -48,16 +48,29 @@ A journal is a series of 28-byte records, with no header. Numbers are little-end
 A **torn tail** is at most one record's worth of bytes at the very end, which begin as a record does and stop early. The unwritten part, even all of it, may read as zeros. Any other bytes that aren't an intact record are **corruption**.
 
 ## What's proved
+For any journal that doesn't change while it's read:
+- **Records.** A record reads back as it was written, each field from its place above, and is refused if any one of its bytes has changed. No bytes can crash the decoder.
+- **Reading.** Every byte belongs to exactly one intact record, corrupt stretch or torn tail. A corrupt stretch hides no intact record, and ends at the next one or at the end of the file. Only an unfinished record at the very end is a torn tail, so a finished one that fails its checksum never is.
+- **A torn tail.** If intact records are followed by an unfinished one, they're all counted, and the tail is reported with its place and size.
+- **Findings.** Every corrupt stretch, torn tail, counter reset and jump in the cycle number is listed, in the journal's order, and nothing else is.
+- **The verdict.** It's clean exactly when the file is only intact records with no reset or jump between them. It's corrupt exactly when the file is anything but intact records followed by at most one unfinished one. The report's last line and the exit code both give that verdict.
+- **Totals.** Each cycle's charge in and charge out are exactly the sums described above. Charge is counted only between two intact records that are next to each other in the file, with no reset or jump between them.
+- **Marks.** The cycles on both sides of a break get every reason for it, and keep them. No cycle gets any other.
+- **The report.** It has a line for each cycle and each finding. A cycle's line has its number, and its totals to the nearest millionth of a mAh. A marked cycle is always printed as INCOMPLETE, and never as complete or open. An unmarked one is open if it's the last, and otherwise complete.
+
+Whatever happens to the file:
 - The program only reads files. Its limits also enforce that at run time.
-- A record reads back as it was written, and is refused if any one of its bytes has changed. No bytes can crash the decoder.
-- In a file that doesn't change while it's read, each step of reading finds an intact record, a corrupt stretch that hides no intact record, or a torn tail. It finds the end only at the file's real end.
-- A torn tail reaches the end of the file and is no longer than one record. An unfinished record that follows an intact one, or is alone in the file, is always called a torn tail.
-- When a record is added to the totals after a counter reset, a jump in the cycle number or reported damage, no charge is added, and the cycles on both sides are marked incomplete. A mark is never taken off.
-- Otherwise, adding a record adds exactly the charge described above, and marks nothing.
+- If the journal can't be opened, or any read of it fails, no report is printed and the exit code is 2. Nothing else makes the reading fail.
+
+src/rules.stet defines what an inspection has to find. The proofs are about runs that finish, and the report and the verdict's exit code also need output that can be written. They take Stet's library as given, including its CRC-32, its reader and its parsing of the command line.
 
 ## What's only tested
-- Passing what was read to the totals, the list of findings, the conversion to mAh, the report's text and the exit codes.
-- The position of each field, against bytes from an independent encoder.
-- Whole journals, against a simple model and under random damage, and the samples.
+- That a journal that grows is read up to the size that it had when it was opened, that one that shrinks is an error, and that a pause in a pipe isn't the end.
+- The rest of the report's text: the heading, the reasons after INCOMPLETE, the lines for resets and jumps, and the numbers in the findings and the summary.
+- The exit code for a wrong command line, and for output that can't be written.
+- That the checksum is zlib's, against bytes from an independent encoder.
+- The samples.
 
-Overflow of a total is checked at run time, and would take a journal of petabytes. Damage to several bytes of a record can get past its checksum about once in four billion times. NOTES.md lists what a journal can't reveal.
+The totals are also tested against a simple model, and whole journals under random damage.
+
+Overflow of a total is checked at run time, and would take a journal of petabytes. Damage to several bytes of a record can get past its checksum about once in four billion times, and the proofs then count that record as intact. NOTES.md lists what a journal can't reveal.
