@@ -77,6 +77,21 @@ test "a short tail that doesn't begin like a record is corruption" {
   expect pieces_of(concat([written(0, 1), "hello"])) == intact(0, 1) + corrupt(28, 5)
 }
 
+test "a short tail whose checksum or end marker is already wrong is corruption" {
+  // The last record was finished, and then lost a byte.
+  for lost in 28..55 {
+    var bytes = written(0, 2)
+    _ = bytes.remove(lost)
+    expect pieces_of(bytes) == intact(0, 1) + corrupt(28, 27)
+  }
+
+  // Its checksum fails, which the zero at its end can't explain.
+  var bytes = written(0, 2)
+  bytes[42] ^= 1
+  bytes[55] = 0
+  expect pieces_of(bytes) == intact(0, 1) + corrupt(28, 28)
+}
+
 test "corruption and a torn tail are both found" {
   bytes = concat([zeros(5), written(0, 2)[..40]])
   expect pieces_of(bytes) == corrupt(0, 5) + intact(0, 1) + torn_tail(33, 12)

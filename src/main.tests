@@ -124,6 +124,18 @@ test "a finished last record that fails its checksum isn't a torn tail" with sce
   expect_report(journal, 3, report)
 }
 
+test "bytes that are lost from the middle aren't passed off as a torn tail" with scenarios {
+  journal = concat([two_cycles()[..70], two_cycles()[212..]])
+  report = """
+    cycle        in (mAh)       out (mAh)  status
+        1     1000.000000        0.000000  INCOMPLETE: corruption
+
+    CORRUPTION at byte 56: skipped 26 damaged bytes
+    Read 2 intact records. The journal is corrupt.
+    """
+  expect_report(journal, 3, report)
+}
+
 test "a journal whose only record is torn" with scenarios {
   report = """
     torn tail at byte 0: ignored a partly written record of 27 bytes
