@@ -115,12 +115,19 @@ pub fn is_partly_written(tail: [u8]) -> Bool {
   written < record_size and start_marker.starts_with(tail[..min(written, start_marker.size)])
 }
 
-// Whether `tail` has fewer than 28 bytes that begin as a record does, and then only zeros, if
-// anything, within the space of one record.
+// Whether `tail` is what an interrupted write of some intact record could leave, which may be
+// nothing at all.
 pub spec fn is_unfinished(tail: [u8]) -> Bool {
-  tail.size <= 28 and any written in 0..28 {
-    written <= tail.size
-      and (every at in 0..min(written, 4) { tail[at] == "CCJ1"[at] })
+  tail.is_empty()
+    or (tail.size <= 28
+      and any whole: List<u8> { starts_intact(whole) and is_torn_from(tail, whole) })
+}
+
+// Whether `tail` has fewer than 28 of the first bytes of `whole`, and then only zeros, if anything.
+spec fn is_torn_from(tail: [u8], whole: [u8]) -> Bool {
+  any written in 0..28 {
+    written <= min(tail.size, whole.size)
+      and (every at in 0..written { tail[at] == whole[at] })
       and (every at in written..tail.size { tail[at] == 0 })
   }
 }
