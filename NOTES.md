@@ -14,7 +14,7 @@
 6. A cycle's totals are its current integrated over time, and what went in never cancels what came out.
 
 ## Other rules
-- A last record that was written to its end marker but fails its checksum is corruption, and not a torn tail.
+- A last record that fails its checksum is corruption, and not a torn tail, even if it's also too short.
 - Unreadable bytes at the end that are longer than one record are one corrupt stretch, even if they're all zeros or finish with a torn record.
 - A torn record that the tester later appended to is corruption, since it's now in the middle.
 - Two records with the same counter aren't a reset. No time passed between them.

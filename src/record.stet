@@ -43,6 +43,11 @@ pub fn encode(record: Record) -> List<u8> {
   bytes.put_le16(u16(record.elapsed / (1 << 32)))
   bytes.put_le32(u32.wrap(record.microamps))
   bytes.put_le32(u32.wrap(record.microvolts))
+  sealed(bytes)
+}
+
+// Finishes a record whose start marker and fields have been written.
+fn sealed(take bytes: List<u8>) -> List<u8> {
   bytes.put_le32(crc.crc32(0, bytes))
   bytes.extend(end_marker)
   bytes
@@ -112,7 +117,11 @@ pub fn is_partly_written(tail: [u8]) -> Bool {
   var written = tail.size
   while written > 0 and tail[written - 1] == 0 { written -= 1 }
 
-  written < record_size and start_marker.starts_with(tail[..min(written, start_marker.size)])
+  // The record that was being written. Any fields will do where the write didn't reach them.
+  var fields = copy tail
+  fields.grow_to(checksum_offset, 0)
+  whole = sealed(concat([start_marker, fields[start_marker.size..checksum_offset]]))
+  written < record_size and whole.starts_with(tail[..written])
 }
 
 // Whether `tail` is what an interrupted write of some intact record could leave, which may be
