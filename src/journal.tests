@@ -97,6 +97,17 @@ test "corruption and a torn tail are both found" {
   expect pieces_of(bytes) == corrupt(0, 5) + intact(0, 1) + torn_tail(33, 12)
 }
 
+test "a torn tail is found right after corruption, from its start marker on" {
+  var damaged = written(0, 2)
+  damaged[40] ^= 1
+  for kept in 4..28 {
+    for padding in 0..=28 - kept {
+      bytes = concat([damaged, written(2, 3)[..kept], zeros(padding)])
+      expect pieces_of(bytes) == intact(0, 1) + corrupt(28, 28) + torn_tail(56, kept + padding)
+    }
+  }
+}
+
 // The reader's first chunk ends at byte 4096, which must not look like the end of the file.
 test "damage at the edge of a read is not a torn tail" {
   for size in 1..=90 {

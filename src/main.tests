@@ -136,6 +136,21 @@ test "bytes that are lost from the middle aren't passed off as a torn tail" with
   expect_report(journal, 3, report)
 }
 
+test "a torn tail right after corruption" with scenarios {
+  var journal = copy two_cycles()[..210]
+  journal[180] ^= 1
+  report = """
+    cycle        in (mAh)       out (mAh)  status
+        1     1000.000000      900.000000  complete
+        2     1000.000000        0.000000  INCOMPLETE: corruption, torn tail
+
+    CORRUPTION at byte 168: skipped 28 damaged bytes
+    torn tail at byte 196: ignored a partly written record of 14 bytes
+    Read 6 intact records. The journal is corrupt.
+    """
+  expect_report(journal, 3, report)
+}
+
 test "a journal whose only record is torn" with scenarios {
   report = """
     torn tail at byte 0: ignored a partly written record of 27 bytes
