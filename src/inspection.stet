@@ -5,7 +5,7 @@ import io
 import system
 import ./cycles { Loss, Totals, is_counter_reset, is_cycle_jump }
 import ./journal { Part, Piece, Span, covers, end_of, read_piece }
-import ./record { Milliseconds, Record, is_unfinished, starts_intact }
+import ./record { Milliseconds, Record, is_plainly_unfinished, is_unfinished, starts_intact }
 import ./rules {
   begins_with_records, carries_on, charge_of, findings_of, has_loss, is_clean, is_joined,
   is_undamaged, last_damage, latest_record, record_at, row_count, row_of,
@@ -84,6 +84,22 @@ pub fn inspect(path: Path) -> Inspection fails io.Error {
     }
   } by {
     torn_tail_is_reported(result, contents, count)
+  }
+
+  // No damage before a torn tail can hide it. A marker inside an intact record is only its data.
+  claim every contents: List<u8> {
+    every at in 0..contents.size {
+      if succeeds
+          and io.holds(path.display(), contents)
+          and is_plainly_unfinished(contents[at..])
+          and every earlier in max(at - 27, 0)..at { not starts_intact(contents[earlier..]) } {
+        result.findings.last() is some(:torn_tail(span))
+          and span.offset <= at
+          and span.offset + span.size == contents.size
+      }
+    }
+  } by {
+    a_tear_is_in_the_torn_tail(result.parts, contents, at, result.parts.size)
   }
 
   // In a cycle with no mark, every record has an intact neighbor on each side, with no break

@@ -2,7 +2,10 @@
 // time, so a journal can be larger than memory.
 import io
 import system
-import ./record { Record, decode, is_partly_written, is_unfinished, record_size, starts_intact }
+import ./record {
+  Record, decode, is_partly_written, is_plainly_unfinished, is_unfinished, record_size,
+  starts_intact,
+}
 
 pub data Span { offset: Int, size: Int }
 
@@ -16,8 +19,8 @@ pub spec fn describes(piece: Piece, contents: [u8], start: Int, end: Int) -> Boo
     :corrupt(span) => span.offset == start
       and span.size == end - start
       and not is_unfinished(contents[start..])
-      and (end == contents.size or starts_intact(contents[end..]))
-      and every at in start..end { not starts_intact(contents[at..]) }
+      and (end == contents.size or has_record_at(contents, end))
+      and every at in start..end { not has_record_at(contents, at) }
     :torn_tail(span) => span.offset == start
       and span.size == end - start
       and end == contents.size
@@ -25,6 +28,12 @@ pub spec fn describes(piece: Piece, contents: [u8], start: Int, end: Int) -> Boo
       and is_unfinished(contents[start..])
       and not starts_intact(contents[start..])
   }
+}
+
+// Whether a record can be made out here, either intact or torn off by the end of the file.
+pub spec fn has_record_at(contents: [u8], at: Int) -> Bool {
+  0 <= at <= contents.size
+    and (starts_intact(contents[at..]) or is_plainly_unfinished(contents[at..]))
 }
 
 // A piece and the bytes that it was read from. Only claims use this.

@@ -132,6 +132,12 @@ pub spec fn is_unfinished(tail: [u8]) -> Bool {
       and any whole: List<u8> { starts_intact(whole) and is_torn_from(tail, whole) })
 }
 
+// Whether `tail` is an unfinished record that got as far as its whole start marker. Only such a
+// one can be found after damage, which could easily end in a zero or a C by itself.
+pub spec fn is_plainly_unfinished(tail: [u8]) -> Bool {
+  tail.starts_with("CCJ1") and is_unfinished(tail)
+}
+
 // Whether `tail` has fewer than 28 of the first bytes of `whole`, and then only zeros, if anything.
 spec fn is_torn_from(tail: [u8], whole: [u8]) -> Bool {
   any written in 0..28 {

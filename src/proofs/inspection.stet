@@ -84,6 +84,18 @@ proof fn torn_tail_is_reported(inspection: Inspection, contents: [u8], count: In
   intact_slots_are_parts(inspection.parts, contents, count)
 }
 
+// Whichever of the first `count` parts holds the tear's first byte can only be the torn tail.
+proof fn a_tear_is_in_the_torn_tail(parts: [Part], contents: [u8], at: Int, count: Int) {
+  require covers(parts, contents, contents.size), 0 <= count <= parts.size
+  require 0 <= at < end_of(parts, count), is_plainly_unfinished(contents[at..])
+  require every earlier in max(at - 27, 0)..at { not starts_intact(contents[earlier..]) }
+  claim findings_of(parts).last() is some(:torn_tail(span))
+    and span.offset <= at
+    and span.offset + span.size == contents.size
+
+  if at < end_of(parts, count - 1) { a_tear_is_in_the_torn_tail(parts, contents, at, count - 1) }
+}
+
 proof fn a_break_is_a_loss(parts: [Part], n: Int) {
   require 0 <= n < parts.size
   claim if parts[n].piece is :intact(_)
