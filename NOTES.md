@@ -15,7 +15,7 @@
 
 ## Other rules
 - A last record that fails its checksum is corruption, and not a torn tail, even if it's also too short.
-- Unreadable bytes at the end that are longer than one record are one corrupt stretch, even if they're all zeros or finish with a torn record.
+- Unreadable bytes at the end that are longer than one record are corruption, even if they're all zeros. A torn record that follows them is reported too, if it has its whole start marker. Otherwise it's counted with them.
 - A torn record that the tester later appended to is corruption, since it's now in the middle.
 - Two records with the same counter aren't a reset. No time passed between them.
 - Cycles are listed in the journal's order. A number that comes back after another gets a new row.

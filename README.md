@@ -45,13 +45,13 @@ A journal is a series of 28-byte records, with no header. Numbers are little-end
 | 22 | 4 | CRC-32 (as in zlib) of the 22 bytes before it |
 | 26 | 2 | The end marker, CR LF |
 
-A **torn tail** is at most one record's worth of bytes at the very end, which begin as an intact record does and stop early. As much of the checksum and the markers as was written has to be right. The unwritten part, even all of it, may read as zeros. Any other bytes that aren't an intact record are **corruption**.
+A **torn tail** is at most one record's worth of bytes at the very end, which begin as an intact record does and stop early. As much of the checksum and the markers as was written has to be right. The unwritten part, even all of it, may read as zeros. Right after corruption, it also needs its whole start marker. Any other bytes that aren't an intact record are **corruption**.
 
 ## What's proved
 For any journal that doesn't change while it's read:
 - **Records.** A record reads back as it was written, each field from its place above, and is refused if any one of its bytes has changed. No bytes can crash the decoder.
-- **Reading.** Every byte belongs to exactly one intact record, corrupt stretch or torn tail. A corrupt stretch hides no intact record, and ends at the next one or at the end of the file. A torn tail is always at the very end, and is something that an interrupted write of an intact record could leave.
-- **A torn tail.** If intact records are followed by an unfinished one, they're all counted, and the tail is reported with its place and size.
+- **Reading.** Every byte belongs to exactly one intact record, corrupt stretch or torn tail. A corrupt stretch hides no intact record, and no torn tail that has its whole start marker. It ends at the next of those, or at the end of the file. A torn tail is always at the very end, and is something that an interrupted write of an intact record could leave.
+- **A torn tail.** If intact records are followed by an unfinished one, they're all counted, and the tail is reported with its place and size. A torn tail that has its whole start marker is reported after any damage too.
 - **Findings.** Every corrupt stretch, torn tail, counter reset and jump in the cycle number is listed, in the journal's order, and nothing else is.
 - **The verdict.** It's clean exactly when the file is only intact records with no reset or jump between them. It's corrupt exactly when the file is anything but intact records followed by at most one unfinished one. The report's last line and the exit code both give that verdict.
 - **Totals.** Each cycle's charge in and charge out are exactly the sums described above. Charge is counted only between two intact records that are next to each other in the file, with no reset or jump between them.

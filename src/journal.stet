@@ -4,7 +4,7 @@ import io
 import system
 import ./record {
   Record, decode, is_partly_written, is_plainly_unfinished, is_unfinished, record_size,
-  starts_intact,
+  starts_intact, starts_with_record,
 }
 
 pub data Span { offset: Int, size: Int }
@@ -106,12 +106,12 @@ pub fn read_piece(edit input: io.Reader) -> Piece? fails io.Error {
 
   // The next record may be at any offset, since a restarted tester can append to a torn record.
   input.skip(1)
-  while input.fill(record_size) > 0 and decode(input.buffered()) is none {
+  while input.fill(record_size + 1) > 0 and not starts_with_record(input.buffered()) {
     invariant offset < input.position()
     invariant every contents: List<u8> {
       if io.holds(input.name, contents) and offset <= contents.size {
         input.position() <= contents.size
-          and every at in offset..input.position() { not starts_intact(contents[at..]) }
+          and every at in offset..input.position() { not has_record_at(contents, at) }
       }
     }
 

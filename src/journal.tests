@@ -66,11 +66,14 @@ test "a torn record that the tester appended to is corruption" {
 
 test "damage at the end that's longer than one record is corruption" {
   expect pieces_of(written(0, 2) + zeros(29)) == intact(0, 2) + corrupt(56, 29)
+  expect pieces_of(written(0, 3)[..60] + zeros(25)) == intact(0, 2) + corrupt(56, 29)
 
+  // Less than a whole start marker can't be told from the damage before it.
   var bytes = written(0, 3)
-  bytes.truncate(60)
   bytes[40] ^= 1
-  expect pieces_of(bytes) == intact(0, 1) + corrupt(28, 32)
+  for kept in 0..4 {
+    expect pieces_of(bytes[..56 + kept]) == intact(0, 1) + corrupt(28, 28 + kept)
+  }
 }
 
 test "a short tail that doesn't begin like a record is corruption" {
@@ -119,5 +122,10 @@ test "damage at the edge of a read is not a torn tail" {
     bytes = zeros(lead) + written(0, 145) + zeros(28) + written(145, 146)
     expect pieces_of(bytes)
       == corrupt(0, lead) + intact(0, 145) + corrupt(lead + 4060, 28) + intact(145, 146)
+  }
+
+  for lead in 4060..4100 {
+    bytes = concat([zeros(lead), written(0, 1)[..10], zeros(18), written(1, 2)])
+    expect pieces_of(bytes) == corrupt(0, lead + 28) + intact(1, 2)
   }
 }

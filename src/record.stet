@@ -124,6 +124,14 @@ pub fn is_partly_written(tail: [u8]) -> Bool {
   written < record_size and whole.starts_with(tail[..written])
 }
 
+// Whether a reader that's looking for its place after damage has found it. `rest` has to be all
+// that's left of the file, or else longer than one record.
+pub fn starts_with_record(rest: [u8]) -> Bool {
+  claim result == (starts_intact(rest) or is_plainly_unfinished(rest))
+
+  rest.starts_with(start_marker) and (decode(rest) is not none or is_partly_written(rest))
+}
+
 // Whether `tail` is what an interrupted write of some intact record could leave, which may be
 // nothing at all.
 pub spec fn is_unfinished(tail: [u8]) -> Bool {
