@@ -67,7 +67,13 @@ fn main() -> u8 {
   // No command writes, renames or removes any file.
   claim never uses files except [files.read]
 
+  // Nothing is added to a report, or printed in place of one.
+  claim never uses Stdout except [run_inspect, run_sample, cli.read, cli.report]
+  claim run_inspect.calls.size <= 1
+  claim if run_inspect called { run_sample never called and cli.report never called }
+
   // The journal that's inspected is the one that was named.
+  claim cli.read<Command>(_, _, _, _, _) called
   claim after cli.read<Command>(_, _, _, _, _) returned :inspect(_) { run_inspect called }
   claim before run_inspect(path) {
     any cli.read<Command>(_, _, _, _, _) returned asked {
