@@ -29,6 +29,7 @@ The kinds of sample are `clean`, `torn`, `corrupt` and `restart`.
 | 1 | The run was interrupted: a torn tail, a counter reset or a jump in the cycle number |
 | 2 | A wrong command line, a file that can't be read, or output that can't be written |
 | 3 | The journal is corrupt. The records on both sides of the damage are still used |
+| 141 | The output went to a pipe that was closed early, as by `head` |
 
 Between two records, each one's current is taken to flow for half of the time. That's the trapezoid rule, except that each half keeps its own direction and its own cycle. Sums are exact, and are rounded only for printing.
 
@@ -67,7 +68,7 @@ src/rules.stet defines what an inspection has to find. The proofs are about runs
 ## What's only tested
 - That a journal that grows is read up to the size that it had when it was opened, that one that shrinks is an error, and that a pause in a pipe isn't the end.
 - The rest of the report's text: the heading, the reasons after INCOMPLETE, the lines for resets and jumps, and the numbers in the findings and the summary.
-- The exit code for a wrong command line, and for output that can't be written.
+- The exit codes for a wrong command line, for output that can't be written and for a closed pipe.
 - That the checksum is zlib's, against bytes from an independent encoder.
 - The samples.
 

@@ -64,3 +64,9 @@ expect_exit 2 "$PROGRAM" sample clean --cycles 0
 if [ -w /dev/full ]; then
   expect_exit 2 sh -c '"$PROGRAM" inspect journal > /dev/full'
 fi
+
+# A reader that stops early, as head does, ends the program quietly, and never with a verdict.
+"$PROGRAM" sample clean --cycles 3000 > journal
+{ "$PROGRAM" inspect journal 2> err || echo $? > code; } | head -n 1 > out
+test "$(cat code)" = 141
+test ! -s err
