@@ -4,10 +4,14 @@
 - **Should a record say that it's the last of a run?** With the fields that the spec lists, a finished run looks just like a power cut between two records. So the last cycle is never called complete: at best it's "open".
 - **Should records be numbered?** Without that, whole records that vanish from within a cycle leave no trace. Nor does a restart that leaves the counter no lower than it was. Charge is calculated across both.
 - **Can the tester skip cycle numbers, or reuse them?** We assume that it counts up by one. Any other change is a break, like a counter reset.
+- **Does every run start with its counter at zero?** We don't assume so. A journal that begins partway through a cycle is therefore clean, and that cycle is called complete with only part of its charge. If it does start at zero, such a cycle could be marked incomplete.
+- **Should a short tail that might be damage be called corruption?** A tail that stops before its checksum has only its start marker to check, so we call it torn. But two torn records in a row can leave the same bytes, and so can the loss of everything from inside one record to inside the last. Treating a second start marker or a closing CR LF as corruption would catch most of those, and would misname a rare real tear.
+- **Can a power cut leave more than one record's worth of zeros?** We assume that each record reaches the disk before the next is written, so more than that is corruption. If the tester buffers its writes, an ordinary power cut can be reported as corruption.
+- **Will journals be inspected during a run?** A record that's still being written looks like a torn tail, so the report says that the run was interrupted. To know better, we'd need the tester to hold a lock.
 
 ## Rules that must always hold
 1. Inspecting a journal never changes it.
-2. If the last record was only partly written, I get every record before it, and I'm told about the torn tail.
+2. If the last record was only partly written, I get every record before it, and I'm told about the torn tail, unless too little of it was written to tell it from damage just before it.
 3. Damage in the middle is reported as corruption. It's never passed off as the end of the journal, and a damaged record never counts toward a total.
 4. No charge is calculated across a counter reset, or across corruption.
 5. A cycle that may have lost charge is marked incomplete, so I can't mistake it for a weakening cell.
@@ -23,4 +27,5 @@
 - If reading fails partway, no totals are printed.
 - A journal that's still growing is read up to the size that it had when it was opened. One that gets shorter before it has all been read is a read error.
 - Voltage is covered by the checksum, but isn't reported.
+- The report goes wherever the shell sends it, even onto the journal itself, as with `inspect FILE >> FILE`.
 - `sample` refuses to write to a terminal.

@@ -57,7 +57,7 @@ For any journal that doesn't change while it's read:
 - **The verdict.** It's clean exactly when the file is only intact records with no reset or jump between them. It's corrupt exactly when the file is anything but intact records followed by at most one unfinished one. The report's last line and the exit code both give that verdict.
 - **Totals.** Each cycle's charge in and charge out are exactly the sums described above. Charge is counted only between two intact records that are next to each other in the file, with no reset or jump between them.
 - **Marks.** The cycles on both sides of a break get every reason for it, and keep them. No cycle gets any other.
-- **The report.** It has a line for each cycle and each finding. A cycle's line has its number, and its totals to the nearest millionth of a mAh. A marked cycle is always printed as INCOMPLETE, and never as complete or open. An unmarked one is open if it's the last, and otherwise complete.
+- **The report.** It has a line for each cycle and each finding, and nothing else is printed with it. A cycle's line has its number, and its totals to the nearest millionth of a mAh. A marked cycle is always printed as INCOMPLETE, and never as complete or open. An unmarked one is open if it's the last, and otherwise complete.
 
 Whatever happens to the file:
 - The program only reads files. Its limits also enforce that at run time.
@@ -74,4 +74,4 @@ src/rules.stet defines what an inspection has to find. The proofs are about runs
 
 The totals are also tested against a simple model, and whole journals under random damage.
 
-Overflow of a total is checked at run time, and would take a journal of petabytes. Damage to several bytes of a record can get past its checksum about once in four billion times, and the proofs then count that record as intact. NOTES.md lists what a journal can't reveal.
+Overflow of a total is checked at run time, and would take a journal of petabytes. Damage to several bytes of a record can get past its checksum about once in four billion times, and the proofs then count that record as intact. Damage that leaves just what an interrupted write could have left counts as a torn tail. NOTES.md lists what a journal can't reveal.
