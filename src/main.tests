@@ -1,7 +1,8 @@
 // These tests run the real main on a simulated machine.
 import sim
 import server/scenarios { CommandResult, main_host, read_file_bytes, run_command, write_file }
-import ./record { Record, encode }
+import ./record { Milliseconds, Record, encode }
+import ./sample { write_sample }
 
 fn with_tool(scene: fn()) { scenarios.run(main, autostart: false, scene) }
 
@@ -86,6 +87,142 @@ test "a missing cycle" with scenarios {
     Read 2 intact records. The run was interrupted, but no corruption was found.
     """
   expect_report(journal_of([(1, 0, 600), (3, 300, 600)]), 1, report)
+}
+
+// Three cycles of the clean sample, less the bytes from `start` up to `end`.
+fn sample_without(start: Int, end: Int) -> List<u8> {
+  var journal = List<u8>()
+  write_sample(:clean, 3, bytes => journal.extend(bytes))
+  journal.remove_range(start, end)
+  journal
+}
+
+test "an hour of records missing from the middle is a time gap" with scenarios {
+  report = """
+    cycle        in (mAh)       out (mAh)  status
+        1     2000.000000     1997.500000  complete
+        2     1995.000000     1131.250000  INCOMPLETE: time gap
+        3     1990.000000     1987.500000  open: the journal ends in this cycle
+
+    time gap at byte 84000: no readings from 29990.000 s to 33600.000 s
+    Read 4,695 intact records. The run was interrupted, but no corruption was found.
+    """
+  expect_report(sample_without(84_000, 94_080), 1, report)
+}
+
+test "records missing from the start are a time gap" with scenarios {
+  report = """
+    cycle        in (mAh)       out (mAh)  status
+        1     1073.750000     1997.500000  INCOMPLETE: time gap
+        2     1995.000000     1992.500000  complete
+        3     1990.000000     1987.500000  open: the journal ends in this cycle
+
+    time gap at byte 0: no readings from 0.000 s to 4000.000 s
+    Read 4,655 intact records. The run was interrupted, but no corruption was found.
+    """
+  expect_report(sample_without(0, 11_200), 1, report)
+}
+
+// A cycle's records at these times, while it charges at 1.8 A, which is 0.5 mAh a second.
+fn charging(cycle: u32, times: [Milliseconds]) -> List<u8> {
+  times.flat_map(elapsed => encode(Record { cycle, elapsed, microamps: 1_800_000, microvolts: 0 }))
+}
+
+test "120 s isn't a time gap, and a millisecond more between two cycles marks both" with scenarios {
+  journal = charging(1, [0, 17_000, 137_000, 145_000])
+    + charging(2, [265_001, 275_000])
+    + charging(3, [285_000])
+  report = """
+    cycle        in (mAh)       out (mAh)  status
+        1       72.500000        0.000000  INCOMPLETE: time gap
+        2        7.499500        0.000000  INCOMPLETE: time gap
+        3        2.500000        0.000000  open: the journal ends in this cycle
+
+    time gap at byte 112: no readings from 145.000 s to 265.001 s
+    Read 7 intact records. The run was interrupted, but no corruption was found.
+    """
+  expect_report(journal, 1, report)
+}
+
+test "a time gap comes after corruption and before a jump in the same place" with scenarios {
+  journal = concat([
+    charging(1, [0, 10_000]),
+    "xxxxx",
+    charging(4, [3_680_000, 3_690_000]),
+    charging(5, [3_700_000]),
+  ])
+  report = """
+    cycle        in (mAh)       out (mAh)  status
+        1        5.000000        0.000000  INCOMPLETE: corruption, time gap, cycle number jump
+        4        7.500000        0.000000  INCOMPLETE: corruption, time gap, cycle number jump
+        5        2.500000        0.000000  open: the journal ends in this cycle
+
+    CORRUPTION at byte 56: skipped 5 damaged bytes
+    time gap at byte 61: no readings from 10.000 s to 3680.000 s
+    cycle number jump at byte 61: from 1 to 4
+    Read 5 intact records. The journal is corrupt.
+    """
+  expect_report(journal, 3, report)
+}
+
+test "a time gap before the first intact record is found behind corruption" with scenarios {
+  report = """
+    cycle        in (mAh)       out (mAh)  status
+        7        5.000000        0.000000  INCOMPLETE: corruption, time gap
+
+    CORRUPTION at byte 0: skipped 1 damaged byte
+    time gap at byte 1: no readings from 0.000 s to 120.001 s
+    Read 2 intact records. The journal is corrupt.
+    """
+  expect_report(concat(["x", charging(7, [120_001, 130_001])]), 3, report)
+}
+
+test "a counter that falls is only a reset, and no time gap, wherever it lands" with scenarios {
+  journal = charging(1, [0, 70_000])
+    + charging(2, [160_000, 220_000, 200_000, 210_000])
+    + charging(3, [220_000])
+  report = """
+    cycle        in (mAh)       out (mAh)  status
+        1       57.500000        0.000000  complete
+        2       60.000000        0.000000  INCOMPLETE: counter reset
+        3        2.500000        0.000000  open: the journal ends in this cycle
+
+    counter reset at byte 112: fell from 220.000 s to 200.000 s
+    Read 7 intact records. The run was interrupted, but no corruption was found.
+    """
+  expect_report(journal, 1, report)
+}
+
+test "a time gap before the first record marks only the first cycle" with scenarios {
+  report = """
+    cycle        in (mAh)       out (mAh)  status
+        1        7.500000        0.000000  INCOMPLETE: time gap
+        2        2.500000        0.000000  open: the journal ends in this cycle
+
+    time gap at byte 0: no readings from 0.000 s to 200.000 s
+    Read 3 intact records. The run was interrupted, but no corruption was found.
+    """
+  expect_report(charging(1, [200_000, 210_000]) + charging(2, [220_000]), 1, report)
+}
+
+// Three cycles, with no readings for 3,610 s in the second.
+fn journal_with_silence() -> List<u8> {
+  charging(1, [0, 10_000, 20_000])
+    + charging(2, [30_000, 70_000, 3_680_000, 3_690_000])
+    + charging(3, [3_700_000, 3_740_000])
+}
+
+test "charge is counted on each side of a time gap, and not across it" with scenarios {
+  report = """
+    cycle        in (mAh)       out (mAh)  status
+        1       12.500000        0.000000  complete
+        2       30.000000        0.000000  INCOMPLETE: time gap
+        3       22.500000        0.000000  open: the journal ends in this cycle
+
+    time gap at byte 140: no readings from 70.000 s to 3680.000 s
+    Read 9 intact records. The run was interrupted, but no corruption was found.
+    """
+  expect_report(journal_with_silence(), 1, report)
 }
 
 test "every kind of finding, and every reason for each cycle" with scenarios {
