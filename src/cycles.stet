@@ -12,6 +12,7 @@ pub type Charge = i128 where it >= 0
 // A reason why a cycle's totals may be missing some charge.
 pub table Loss  | description: Str {
   counter_reset | "counter reset"
+  time_gap      | "time gap"
   cycle_jump    | "cycle number jump"
   corruption    | "corruption"
   torn_tail     | "torn tail"
@@ -26,6 +27,7 @@ pub data Cycle {
 }
 
 pub type Totals {
+  pub readonly max_gap: Milliseconds,  // Any longer without a reading is a time gap.
   pub readonly cycles: List<Cycle> = [],
   pub readonly previous: Record? = none,
   pub readonly damage: Loss? = none,  // what has interrupted the journal since the previous record
@@ -36,7 +38,7 @@ pub type Totals {
   }
   claim if @damage is not none and @cycles.size > 0 { @cycles[@cycles.size - 1].losses.size > 0 }
 
-pub fn Totals.new() -> Totals { Totals {} }
+pub fn Totals.new(max_gap: Milliseconds) -> Totals { Totals { max_gap } }
 
 pub fn is_counter_reset(earlier: Record, later: Record) -> Bool { later.elapsed < earlier.elapsed }
 
@@ -48,7 +50,7 @@ pub fn is_cycle_jump(earlier: Record, later: Record) -> Bool {
 // Notes that bytes after the latest record couldn't be read. They may have belonged to its cycle or
 // to the next record's, so both are marked.
 pub fn Totals.interrupt(edit self, damage: Loss) {
-  claim @damage == some(damage) and @previous == old @previous
+  claim @damage == some(damage) and @previous == old @previous and @max_gap == old @max_gap
   claim @cycles.size == old @cycles.size and adds_no_charge(old @cycles, @cycles)
   claim keeps_marks(old @cycles, @cycles)
   claim if @cycles.size > 0 { @cycles[@cycles.size - 1].losses.has(damage) }
@@ -69,10 +71,10 @@ pub fn Totals.add(edit self, record: Record) {
   spec before = old @cycles
   spec is_unbroken = old @damage is none
     and old @previous is some(earlier)
-    and earlier.elapsed <= record.elapsed
+    and earlier.elapsed <= record.elapsed <= earlier.elapsed + old @max_gap
     and earlier.cycle <= record.cycle <= earlier.cycle + 1
 
-  claim @previous == some(record) and @damage is none
+  claim @previous == some(record) and @damage is none and @max_gap == old @max_gap
   claim keeps_marks(before, @cycles)
 
   // A cycle starts exactly when the number changes.
@@ -90,8 +92,7 @@ pub fn Totals.add(edit self, record: Record) {
   // They're given every reason for the break and no other, and earlier reasons stay.
   claim every at, cycle in @cycles {
     every loss: Loss {
-      is_reason = old @damage == some(loss)
-        or (old @previous is some(earlier) and shows_loss(earlier, record, loss))
+      is_reason = old @damage == some(loss) or shows_loss(old @previous, record, loss, @max_gap)
       was_marked = at < before.size and before[at].losses.has(loss)
       cycle.losses.has(loss) == (was_marked or (at >= before.size - 1 and is_reason))
     }
@@ -109,6 +110,14 @@ pub fn Totals.add(edit self, record: Record) {
           == was.charge_out - min(first, 0) * interval - min(second, 0) * interval
         and cycle.losses == was.losses
     }
+  }
+
+  // Whatever the counter says, two readings never stand for more than max_gap of their currents.
+  claim every at, cycle in @cycles {
+    was = if at < before.size { before[at].charge_in + before[at].charge_out } else { 0 }
+    first = Int((old @previous)?.microamps else 0).abs()
+    second = Int(record.microamps).abs()
+    cycle.charge_in + cycle.charge_out <= was + first * @max_gap + second * @max_gap
   }
 
   var losses = List<Loss>()
@@ -143,10 +152,13 @@ fn Cycle.add_half(edit self, microamps: i32, interval: Milliseconds, losses: [Lo
   for loss in losses { @losses.push_unique(loss) }
 }
 
-// Whether the numbers in two records, one read after the other, show this kind of loss.
-pub spec fn shows_loss(earlier: Record, later: Record, loss: Loss) -> Bool {
+// Whether the numbers in two records, one read after the other, show this kind of loss. A run
+// starts at zero, so its first record can show a time gap too.
+pub spec fn shows_loss(previous: Record?, later: Record, loss: Loss, max_gap: Int) -> Bool {
+  earlier = previous else return loss == :time_gap and later.elapsed > max_gap
   match loss {
     :counter_reset => later.elapsed < earlier.elapsed
+    :time_gap => later.elapsed > earlier.elapsed + max_gap
     :cycle_jump => later.cycle != earlier.cycle and later.cycle != earlier.cycle + 1
     :corruption | :torn_tail => false
   }

@@ -1,6 +1,6 @@
 // Each reading is a cycle number, a counter and a current.
-fn cycles_of(readings: [(u32, Milliseconds, i32)]) -> List<Cycle> {
-  var totals = Totals.new()
+fn cycles_of(readings: [(u32, Milliseconds, i32)], max_gap: Milliseconds = 1000) -> List<Cycle> {
+  var totals = Totals.new(max_gap)
   for (cycle, elapsed, microamps) in readings {
     totals.add(Record { cycle, elapsed, microamps, microvolts: 0 })
   }
@@ -43,7 +43,7 @@ test "a cycle number that comes round again isn't added to the earlier cycle" {
 }
 
 test "a cycle keeps each of its reasons, once and in the order that they were found" {
-  var totals = Totals.new()
+  var totals = Totals.new(max_gap: 1000)
   for elapsed in [30, 20, 10] {
     totals.add(Record { cycle: 1, elapsed, microamps: 1, microvolts: 0 })
     if elapsed < 30 { totals.interrupt(:corruption) }
@@ -59,25 +59,26 @@ test "a cycle keeps each of its reasons, once and in the order that they were fo
 
 test "the largest current for the longest time is exact" {
   longest = (1 << 48) - 1
-  expect cycles_of([(1, 0, i32.min_value()), (1, longest, i32.min_value())])
+  expect cycles_of([(1, 0, i32.min_value()), (1, longest, i32.min_value())], max_gap: longest)
     == [Cycle { number: 1, charge_out: i128(longest) * (1 << 32) }]
 }
 
-// Few values, so that ties, resets and repeated numbers are common.
+// Few values, so that ties, resets, gaps and repeated numbers are common.
 type SmallCycle = u32 where it <= 2
 type SmallTime = Int where 0 <= it <= 6
 data Step { is_after_damage: Bool, cycle: SmallCycle, elapsed: SmallTime, microamps: i32 }
 
-fn is_joined(earlier: Step, later: Step) -> Bool {
+fn is_joined(earlier: Step, later: Step, max_gap: SmallTime) -> Bool {
   not later.is_after_damage
     and later.elapsed >= earlier.elapsed
+    and later.elapsed - earlier.elapsed <= max_gap
     and (later.cycle == earlier.cycle or later.cycle == earlier.cycle + 1)
 }
 
 // The model goes record by record, where the code goes interval by interval: a record's current
 // flows for the time that's nearer to it than to its neighbors.
-test "matches a simple model" (steps: List<Step>) {
-  var totals = Totals.new(), expected = List<(u32, Charge, Charge, Bool)>()
+test "matches a simple model" (steps: List<Step>, max_gap: SmallTime) {
+  var totals = Totals.new(max_gap), expected = List<(u32, Charge, Charge, Bool)>()
   for at, step in steps {
     if step.is_after_damage { totals.interrupt(:corruption) }
     totals.add(Record {
@@ -88,12 +89,13 @@ test "matches a simple model" (steps: List<Step>) {
     })
 
     var from = step.elapsed, to = step.elapsed, is_incomplete = step.is_after_damage
+    if at == 0 and step.elapsed > max_gap { is_incomplete = true }
     if steps.get(at - 1) is some(earlier) {
-      if is_joined(earlier, step) { from = earlier.elapsed } else { is_incomplete = true }
+      if is_joined(earlier, step, max_gap) { from = earlier.elapsed } else { is_incomplete = true }
     }
 
     if steps.get(at + 1) is some(later) {
-      if is_joined(step, later) { to = later.elapsed } else { is_incomplete = true }
+      if is_joined(step, later, max_gap) { to = later.elapsed } else { is_incomplete = true }
     }
 
     if at == 0 or steps[at - 1].cycle != step.cycle { expected.push((step.cycle, 0, 0, false)) }

@@ -7,14 +7,15 @@ import ./cycles { Loss, Totals, is_counter_reset, is_cycle_jump }
 import ./journal { Part, Piece, Span, covers, end_of, read_piece }
 import ./record { Milliseconds, Record, is_plainly_unfinished, is_unfinished, starts_intact }
 import ./rules {
-  begins_with_records, carries_on, charge_of, findings_of, has_loss, is_clean, is_joined,
-  is_undamaged, last_damage, latest_record, record_at, row_count, row_of,
+  begins_with_records, carries_on, charge_of, counter_before, findings_of, has_loss, is_clean,
+  is_joined, is_undamaged, last_damage, latest_record, record_at, row_count, row_of,
 }
 
 pub type Finding =
   | corruption(Span)
   | torn_tail(Span)
   | counter_reset(offset: Int, from: Milliseconds, to: Milliseconds)
+  | time_gap(offset: Int, from: Milliseconds, to: Milliseconds)
   | cycle_jump(offset: Int, from: u32, to: u32)
 
 pub type Verdict = clean | interrupted | corrupt
@@ -25,7 +26,7 @@ pub type Inspection {
   pub readonly record_count: Int = 0,
   pub readonly parts: ProofOnly<List<Part>> = proof_only([]),  // all that has been read
 }
-  claim @findings == findings_of(@parts)
+  claim @findings == findings_of(@parts, @totals.max_gap)
   claim @record_count == @parts.count(part => part.piece is :intact(_))
   claim @totals.previous == latest_record(@parts) and @totals.damage == last_damage(@parts)
 
@@ -37,15 +38,18 @@ pub type Inspection {
     }
   }
   claim every row, cycle in @totals.cycles {
-    cycle.charge_in == charge_of(@parts, row, :inward)
-      and cycle.charge_out == charge_of(@parts, row, :outward)
+    cycle.charge_in == charge_of(@parts, row, :inward, @totals.max_gap)
+      and cycle.charge_out == charge_of(@parts, row, :outward, @totals.max_gap)
   }
   claim every row, cycle in @totals.cycles {
-    every loss: Loss { cycle.losses.has(loss) == has_loss(@parts, row, loss) }
+    every loss: Loss {
+      cycle.losses.has(loss) == has_loss(@parts, row, loss, @totals.max_gap)
+    }
   }
 
-pub fn inspect(path: Path) -> Inspection fails io.Error {
+pub fn inspect(path: Path, max_gap: Milliseconds) -> Inspection fails io.Error {
   claim never uses files except [files.read]
+  claim if succeeds { result.totals.max_gap == max_gap }
 
   // It fails exactly when the file can't be opened or read, and never because of what's in it.
   claim fails == (io.reader failed or io.Reader.fill failed)
@@ -61,7 +65,7 @@ pub fn inspect(path: Path) -> Inspection fails io.Error {
   claim every contents: List<u8> {
     if succeeds and io.holds(path.display(), contents) {
       (result.verdict() == :corrupt) == not is_undamaged(contents)
-        and (result.verdict() == :clean) == is_clean(contents)
+        and (result.verdict() == :clean) == is_clean(contents, max_gap)
     }
   } by {
     corrupt_means_damaged(result, contents)
@@ -99,25 +103,44 @@ pub fn inspect(path: Path) -> Inspection fails io.Error {
       }
     }
   } by {
-    a_tear_is_in_the_torn_tail(result.parts, contents, at, result.parts.size)
+    a_tear_is_in_the_torn_tail(result.parts, contents, at, result.parts.size, max_gap)
   }
 
   // In a cycle with no mark, every record has an intact neighbor on each side, with no break
-  // between them, unless the file ends there.
+  // between them, unless the run has only just started or the file ends there.
   claim if succeeds {
     every n, part in result.parts {
-      if part.piece is :intact(_)
+      if part.piece is :intact(record)
           and result.totals.cycles.get(row_of(result.parts, n)) is some(cycle)
           and cycle.losses.is_empty() {
-        (n == 0 or is_joined(result.parts, n - 1))
-          and (n == result.parts.size - 1 or is_joined(result.parts, n))
+        ((n == 0 and record.elapsed <= max_gap) or is_joined(result.parts, n - 1, max_gap))
+          and (n == result.parts.size - 1 or is_joined(result.parts, n, max_gap))
       }
     }
   } by {
-    a_break_is_a_loss(result.parts, n)
+    a_break_is_a_loss(result.parts, n, max_gap)
   }
 
-  var input = io.reader(path), inspection = Inspection { totals: Totals.new() }
+  // Too long without a reading is always listed and marks the cycles on both sides, whatever else
+  // is wrong there.
+  claim if succeeds {
+    every n, part in result.parts {
+      from = counter_before(result.parts, n)
+      if part.piece is :intact(record) and record.elapsed - from > max_gap {
+        result.findings.has(:time_gap(part.start, from, record.elapsed))
+          and result.verdict() != :clean
+          and every row, cycle in result.totals.cycles {
+            if row_of(result.parts, n - 1) <= row <= row_of(result.parts, n) {
+              cycle.losses.has(:time_gap)
+            }
+          }
+      }
+    }
+  } by {
+    a_time_gap_is_reported(result.parts, n, max_gap)
+  }
+
+  var input = io.reader(path), inspection = Inspection { totals: Totals.new(max_gap) }
   loop {
     // A failure leaves the loop. Saying so shortens the search.
     invariant io.reader never failed and io.Reader.fill never failed
@@ -140,6 +163,7 @@ pub fn Inspection.verdict(self) -> Verdict {
 
 fn Inspection.add(edit self, piece: Piece, offset: Int, end: ProofOnly<Int>) {
   claim @parts == old @parts + [Part { piece, start: offset, end }]
+  claim @totals.max_gap == old @totals.max_gap
 
   @parts = proof_only(@parts + [Part { piece, start: offset, end }])
   match piece {

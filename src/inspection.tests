@@ -4,9 +4,9 @@ import ./record { encode }
 
 with Fs, Disk, FileInfo, FileControl = FakeDisk.new()
 
-fn inspect_bytes(bytes: [u8]) -> Inspection {
+fn inspect_bytes(bytes: [u8], max_gap: Milliseconds = 1000) -> Inspection {
   Fs.files["journal"] = copy bytes
-  inspect("journal")
+  inspect("journal", max_gap)
 }
 
 fn reading(cycle: u32, elapsed: Milliseconds) -> List<u8> {
@@ -64,5 +64,26 @@ test "after any damage, an unmarked cycle before the last has its true totals" (
   found = inspect_bytes(bytes).totals.cycles
   for at, cycle in found {
     if cycle.losses.is_empty() and at < found.size - 1 { expect cycle == truth[cycle.number] }
+  }
+}
+
+// The limit is the time between readings, so even one lost record leaves more than that.
+test "whichever whole records are lost, an unmarked cycle before the last has its true totals" {
+  records = List.filled_by(9, i => reading(u32(i / 3), (i + 1) * 10))
+  truth = inspect_bytes(records.join([]), max_gap: 10).totals.cycles
+  for kept in 0..1 << records.size {  // Each bit stands for one record.
+    var bytes = List<u8>()
+    for at, record in records {
+      if (kept >> at) % 2 == 1 { bytes.extend(record) }
+    }
+
+    inspection = inspect_bytes(bytes, max_gap: 10)
+    found = inspection.totals.cycles
+    for at, cycle in found {
+      if cycle.losses.is_empty() and at < found.size - 1 { expect cycle == truth[cycle.number] }
+    }
+
+    // Only records from the very end can go unnoticed.
+    expect (inspection.verdict() == :clean) == records.join([]).starts_with(bytes)
   }
 }

@@ -2,6 +2,7 @@
 import cli
 import io
 import ./inspection { Verdict, inspect }
+import ./record { Milliseconds }
 import ./report { print_report, report_of }
 import ./rules { is_clean, is_undamaged }
 import ./sample { CycleCount, Kind, write_sample }
@@ -27,7 +28,7 @@ table exit_code(verdict: Verdict) -> u8 {
   :corrupt     => 3
 }
 
-fn run_inspect(journal: Path) -> u8 {
+fn run_inspect(journal: Path, max_gap: Milliseconds) -> u8 {
   claim never uses files except [files.read]
 
   // Nothing is printed until it has all been read, so a read error can't pass for the journal's
@@ -36,19 +37,19 @@ fn run_inspect(journal: Path) -> u8 {
 
   // Then it prints that journal's report, and nothing else.
   claim if succeeds {
-    any inspect(path) returned inspection {
-      path == journal and io.printed() == report_of(inspection)
+    any inspect(path, limit) returned inspection {
+      path == journal and limit == max_gap and io.printed() == report_of(inspection)
     }
   }
 
   // The exit code follows from the file's bytes.
   claim every contents: List<u8> {
     if succeeds and io.holds(journal.display(), contents) {
-      result == if is_clean(contents) { 0 } else if is_undamaged(contents) { 1 } else { 3 }
+      result == if is_clean(contents, max_gap) { 0 } else if is_undamaged(contents) { 1 } else { 3 }
     }
   }
 
-  inspection = inspect(journal)
+  inspection = inspect(journal, max_gap)
   print_report(inspection)
   exit_code(inspection.verdict())
 }
@@ -75,20 +76,20 @@ fn main() -> u8 {
   // The journal that's inspected is the one that was named.
   claim cli.read<Command>(_, _, _, _, _) called
   claim after cli.read<Command>(_, _, _, _, _) returned :inspect(_) { run_inspect called }
-  claim before run_inspect(path) {
+  claim before run_inspect(path, max_gap) {
     any cli.read<Command>(_, _, _, _, _) returned asked {
-      asked is :inspect(file) and path == file.path()
+      asked is :inspect(file) and path == file.path() and max_gap == 120_000
     }
   }
 
   // An inspection's exit code is passed on, and its failure is never taken for a verdict.
-  claim every run_inspect(_) returned code { result == code }
+  claim every run_inspect(_, _) returned code { result == code }
   claim if run_inspect failed { result == 2 }
 
   command = cli.read<Command>("cellj") catch e { return cli.report(e) }
   {
     match command {
-      :inspect(journal) => run_inspect(journal.path())
+      :inspect(journal) => run_inspect(journal.path(), 120_000)
       :sample(kind, options) => run_sample(kind, options.cycles)
     }
   } catch e {

@@ -119,6 +119,8 @@ fn describe(finding: Finding) -> Text {
     :torn_tail(Span { offset, size }) => "torn tail at byte {offset}: ignored a partly written record of {size.with_noun("byte", "bytes")}"
     :counter_reset(offset, from, to) =>
       "counter reset at byte {offset}: fell from {seconds(from)} to {seconds(to)}"
+    :time_gap(offset, from, to) =>
+      "time gap at byte {offset}: no readings from {seconds(from)} to {seconds(to)}"
     :cycle_jump(offset, from, to) => "cycle number jump at byte {offset}: from {from} to {to}"
   }
 }

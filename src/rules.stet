@@ -3,7 +3,7 @@
 import ./cycles { Loss, shows_loss }
 import ./inspection { Finding }
 import ./journal { Part }
-import ./record { Record, decode, is_unfinished, starts_intact }
+import ./record { Milliseconds, Record, decode, is_unfinished, starts_intact }
 
 // Whether the bytes begin with this many intact records, back to back.
 pub spec fn begins_with_records(contents: [u8], count: Int) -> Bool {
@@ -18,14 +18,16 @@ pub spec fn is_undamaged(contents: [u8]) -> Bool {
   }
 }
 
-// Whether the bytes are only intact records, each of which carries on from the one before it.
-pub spec fn is_clean(contents: [u8]) -> Bool {
+// Whether the bytes are only intact records, each of which carries on from the one before it, or
+// from the start of the run.
+pub spec fn is_clean(contents: [u8], max_gap: Int) -> Bool {
   contents.size % 28 == 0
     and begins_with_records(contents, contents.size / 28)
+    and (if record_at(contents, 0) is some(first) { first.elapsed <= max_gap })
     and every n in 1..contents.size / 28 {
       record_at(contents, n - 1) is some(earlier)
         and record_at(contents, n) is some(later)
-        and carries_on(earlier, later)
+        and carries_on(earlier, later, max_gap)
     }
 }
 
@@ -34,8 +36,9 @@ pub spec fn record_at(contents: [u8], n: Int) -> Record? {
   if 0 <= n and n * 28 + 28 <= contents.size { decode(contents[n * 28..n * 28 + 28]) } else { none }
 }
 
-pub spec fn carries_on(earlier: Record, later: Record) -> Bool {
-  earlier.elapsed <= later.elapsed and earlier.cycle <= later.cycle <= earlier.cycle + 1
+pub spec fn carries_on(earlier: Record, later: Record, max_gap: Int) -> Bool {
+  0 <= later.elapsed - earlier.elapsed <= max_gap
+    and earlier.cycle <= later.cycle <= earlier.cycle + 1
 }
 
 // The last intact record.
@@ -44,24 +47,32 @@ pub spec fn latest_record(parts: [Part]) -> Record? {
   if last.piece is :intact(record) { record } else { latest_record(parts[..parts.size - 1]) }
 }
 
+// The counter of the last intact record before the nth part, or zero if there's none.
+pub spec fn counter_before(parts: [Part], n: Int) -> Milliseconds {
+  if 0 <= n <= parts.size { latest_record(parts[..n])?.elapsed else 0 } else { 0 }
+}
+
 // Everything that's wrong, in the journal's order.
-pub spec fn findings_of(parts: [Part]) -> [Finding] {
+pub spec fn findings_of(parts: [Part], max_gap: Int) -> [Finding] {
   last = parts.last() else return []
   before = parts[..parts.size - 1]
-  findings_of(before) + findings_at(last, latest_record(before))
+  findings_of(before, max_gap) + findings_at(last, latest_record(before), max_gap)
 }
 
 // What's wrong with one part. A record is compared with the one before it, even across damage.
-pub spec fn findings_at(part: Part, previous: Record?) -> [Finding] {
+pub spec fn findings_at(part: Part, previous: Record?, max_gap: Int) -> [Finding] {
   match part.piece {
     :corrupt(span) => [:corruption(span)]
     :torn_tail(span) => [:torn_tail(span)]
     :intact(later) => {
-      earlier = previous else return []
+      gap = Finding.time_gap(part.start, previous?.elapsed else 0, later.elapsed)
+      gaps: [Finding] = if shows_loss(previous, later, :time_gap, max_gap) { [gap] } else { [] }
+      earlier = previous else return gaps
       reset = Finding.counter_reset(part.start, earlier.elapsed, later.elapsed)
       jump = Finding.cycle_jump(part.start, earlier.cycle, later.cycle)
-      (if shows_loss(earlier, later, :counter_reset) { [reset] } else { [] })
-        + (if shows_loss(earlier, later, :cycle_jump) { [jump] } else { [] })
+      (if shows_loss(earlier, later, :counter_reset, max_gap) { [reset] } else { [] })
+        + gaps
+        + (if shows_loss(earlier, later, :cycle_jump, max_gap) { [jump] } else { [] })
     }
   }
 }
@@ -82,23 +93,23 @@ pub spec fn row_of(parts: [Part], n: Int) -> Int {
 }
 
 // Whether the nth part and the next are both intact records, with no break between them.
-pub spec fn is_joined(parts: [Part], n: Int) -> Bool {
+pub spec fn is_joined(parts: [Part], n: Int, max_gap: Int) -> Bool {
   0 <= n < parts.size - 1
     and parts[n].piece is :intact(earlier)
     and parts[n + 1].piece is :intact(later)
-    and carries_on(earlier, later)
+    and carries_on(earlier, later, max_gap)
 }
 
 // A row's charge in one direction. Only records that are joined have any between them.
-pub spec fn charge_of(parts: [Part], row: Int, direction: Direction) -> Int {
+pub spec fn charge_of(parts: [Part], row: Int, direction: Direction, max_gap: Int) -> Int {
   claim if row >= row_count(parts) { result == 0 }
 
   if parts.size < 2 { return 0 }
   before = parts[..parts.size - 1]
-  so_far = charge_of(before, row, direction)
+  so_far = charge_of(before, row, direction, max_gap)
   :intact(earlier) = parts[parts.size - 2].piece else return so_far
   :intact(later) = parts[parts.size - 1].piece else return so_far
-  if not carries_on(earlier, later) { return so_far }
+  if not carries_on(earlier, later, max_gap) { return so_far }
 
   interval = later.elapsed - earlier.elapsed
   so_far
@@ -127,17 +138,17 @@ pub spec fn last_damage(parts: [Part]) -> Loss? {
 }
 
 // Whether a row has this loss. Each break counts against the rows on both sides of it.
-pub spec fn has_loss(parts: [Part], row: Int, loss: Loss) -> Bool {
+pub spec fn has_loss(parts: [Part], row: Int, loss: Loss, max_gap: Int) -> Bool {
   claim if result { row < row_count(parts) }
 
   last = parts.last() else return false
   before = parts[..parts.size - 1]
   is_found_here = if last.piece is :intact(later) {
-    last_damage(before) == some(loss)
-      or (latest_record(before) is some(earlier) and shows_loss(earlier, later, loss))
+    last_damage(before) == some(loss) or shows_loss(latest_record(before), later, loss, max_gap)
   } else {
     last_damage(parts) == some(loss)
   }
 
-  has_loss(before, row, loss) or (is_found_here and row_count(before) - 1 <= row < row_count(parts))
+  has_loss(before, row, loss, max_gap)
+    or (is_found_here and row_count(before) - 1 <= row < row_count(parts))
 }

@@ -8,7 +8,7 @@ fn inspect_sample(kind: Kind, cycle_count: CycleCount) -> Inspection {
   var journal = List<u8>()
   write_sample(kind, cycle_count, bytes => journal.extend(bytes))
   Fs.files["journal"] = journal
-  inspect("journal")
+  inspect("journal", max_gap: 120_000)
 }
 
 test "a clean sample has the capacities that it was made with" {

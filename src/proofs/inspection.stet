@@ -23,20 +23,26 @@ proof fn intact_slots_are_parts(parts: [Part], contents: [u8], count: Int) {
   if count > 0 { intact_slots_are_parts(parts, contents, count - 1) }
 }
 
-proof fn corruption_is_listed(parts: [Part]) {
-  claim findings_of(parts).any(finding => finding is :corruption(_))
+proof fn corruption_is_listed(parts: [Part], max_gap: Int) {
+  claim findings_of(parts, max_gap).any(finding => finding is :corruption(_))
     == any part in parts { part.piece is :corrupt(_) }
 
-  if parts.size > 0 { corruption_is_listed(parts[..parts.size - 1]) }
+  if parts.size > 0 { corruption_is_listed(parts[..parts.size - 1], max_gap) }
 }
 
-proof fn no_findings_means_no_breaks(parts: [Part]) {
-  claim findings_of(parts).is_empty() == every n, part in parts {
+proof fn no_findings_means_no_breaks(parts: [Part], max_gap: Int) {
+  claim findings_of(parts, max_gap).is_empty() == every n, part in parts {
     part.piece is :intact(later)
-      and (n == 0 or (parts[n - 1].piece is :intact(earlier) and carries_on(earlier, later)))
+      and if n == 0 {
+        later.elapsed <= max_gap
+      } else {
+        parts[n - 1].piece is :intact(earlier) and carries_on(earlier, later, max_gap)
+      }
   }
 
-  if parts.size > 0 { no_findings_means_no_breaks(parts[..parts.size - 1]) }
+  if parts.size > 0 {
+    no_findings_means_no_breaks(parts[..parts.size - 1], max_gap)
+  }
 }
 
 proof fn corrupt_means_damaged(inspection: Inspection, contents: [u8]) {
@@ -44,7 +50,7 @@ proof fn corrupt_means_damaged(inspection: Inspection, contents: [u8]) {
   claim (inspection.verdict() == :corrupt) == not is_undamaged(contents)
 
   parts = inspection.parts
-  corruption_is_listed(parts)
+  corruption_is_listed(parts, inspection.totals.max_gap)
   first_damage = parts.find_where(part => part.piece is not :intact(_)) else parts.size
   intact_parts_are_slots(parts, contents, first_damage)
   prove every count in 0..=contents.size {
@@ -63,11 +69,12 @@ proof fn corrupt_means_damaged(inspection: Inspection, contents: [u8]) {
 
 proof fn clean_means_clean(inspection: Inspection, contents: [u8]) {
   require covers(inspection.parts, contents, contents.size)
-  claim (inspection.verdict() == :clean) == is_clean(contents)
+  claim (inspection.verdict() == :clean) == is_clean(contents, inspection.totals.max_gap)
 
   parts = inspection.parts
-  no_findings_means_no_breaks(parts)
-  if is_clean(contents) { intact_slots_are_parts(parts, contents, contents.size / 28) }
+  max_gap = inspection.totals.max_gap
+  no_findings_means_no_breaks(parts, max_gap)
+  if is_clean(contents, max_gap) { intact_slots_are_parts(parts, contents, contents.size / 28) }
   if parts.all(part => part.piece is :intact(_)) {
     intact_parts_are_slots(parts, contents, parts.size)
   }
@@ -85,24 +92,47 @@ proof fn torn_tail_is_reported(inspection: Inspection, contents: [u8], count: In
 }
 
 // Whichever of the first `count` parts holds the tear's first byte can only be the torn tail.
-proof fn a_tear_is_in_the_torn_tail(parts: [Part], contents: [u8], at: Int, count: Int) {
+proof fn a_tear_is_in_the_torn_tail(
+  parts: [Part],
+  contents: [u8],
+  at: Int,
+  count: Int,
+  max_gap: Int,
+) {
   require covers(parts, contents, contents.size), 0 <= count <= parts.size
   require 0 <= at < end_of(parts, count), is_plainly_unfinished(contents[at..])
   require every earlier in max(at - 27, 0)..at { not starts_intact(contents[earlier..]) }
-  claim findings_of(parts).last() is some(:torn_tail(span))
+  claim findings_of(parts, max_gap).last() is some(:torn_tail(span))
     and span.offset <= at
     and span.offset + span.size == contents.size
 
-  if at < end_of(parts, count - 1) { a_tear_is_in_the_torn_tail(parts, contents, at, count - 1) }
+  if at < end_of(parts, count - 1) {
+    a_tear_is_in_the_torn_tail(parts, contents, at, count - 1, max_gap)
+  }
 }
 
-proof fn a_break_is_a_loss(parts: [Part], n: Int) {
+proof fn a_break_is_a_loss(parts: [Part], n: Int, max_gap: Int) {
   require 0 <= n < parts.size
-  claim if parts[n].piece is :intact(_)
-      and ((n > 0 and not is_joined(parts, n - 1))
-        or (n < parts.size - 1 and not is_joined(parts, n))) {
-    any loss: Loss { has_loss(parts, row_of(parts, n), loss) }
+  claim if parts[n].piece is :intact(record)
+      and ((n == 0 and record.elapsed > max_gap)
+        or (n > 0 and not is_joined(parts, n - 1, max_gap))
+        or (n < parts.size - 1 and not is_joined(parts, n, max_gap))) {
+    any loss: Loss { has_loss(parts, row_of(parts, n), loss, max_gap) }
   }
 
-  if n < parts.size - 1 { a_break_is_a_loss(parts[..parts.size - 1], n) }
+  if n < parts.size - 1 { a_break_is_a_loss(parts[..parts.size - 1], n, max_gap) }
+}
+
+proof fn a_time_gap_is_reported(parts: [Part], n: Int, max_gap: Int) {
+  require 0 <= n < parts.size
+
+  spec from = counter_before(parts, n)
+  claim if parts[n].piece is :intact(record) and record.elapsed - from > max_gap {
+    findings_of(parts, max_gap).has(:time_gap(parts[n].start, from, record.elapsed))
+      and every row in row_of(parts, n - 1)..=row_of(parts, n) {
+        has_loss(parts, row, :time_gap, max_gap)
+      }
+  }
+
+  if n < parts.size - 1 { a_time_gap_is_reported(parts[..parts.size - 1], n, max_gap) }
 }
