@@ -2,9 +2,7 @@
 
 ## Open questions
 - **Should a record say that it's the last of a run?** With the fields that the spec lists, a finished run looks just like a power cut between two records. So the last cycle is never called complete: at best it's "open".
-- **Should records be numbered?** Without that, whole records that vanish from within a cycle leave no trace. Nor does a restart that leaves the counter no lower than it was. Charge is calculated across both.
 - **Can the tester skip cycle numbers, or reuse them?** We assume that it counts up by one. Any other change is a break, like a counter reset.
-- **Does every run start with its counter at zero?** We don't assume so. A journal that begins partway through a cycle is therefore clean, and that cycle is called complete with only part of its charge. If it does start at zero, such a cycle could be marked incomplete.
 - **Should a short tail that might be damage be called corruption?** A tail that stops before its checksum has only its start marker to check, so we call it torn. But two torn records in a row can leave the same bytes, and so can the loss of everything from inside one record to inside the last. Treating a second start marker or a closing CR LF as corruption would catch most of those, and would misname a rare real tear.
 - **Can a power cut leave more than one record's worth of zeros?** We assume that each record reaches the disk before the next is written, so more than that is corruption. If the tester buffers its writes, an ordinary power cut can be reported as corruption.
 - **Will journals be inspected during a run?** A record that's still being written looks like a torn tail, so the report says that the run was interrupted. To know better, we'd need the tester to hold a lock.
@@ -13,15 +11,17 @@
 1. Inspecting a journal never changes it.
 2. If the last record was only partly written, I get every record before it, and I'm told about the torn tail, unless too little of it was written to tell it from damage just before it.
 3. Damage in the middle is reported as corruption. It's never passed off as the end of the journal, and a damaged record never counts toward a total.
-4. No charge is calculated across a counter reset, or across corruption.
-5. A cycle that may have lost charge is marked incomplete, so I can't mistake it for a weakening cell.
+4. No charge is calculated across a counter reset, a time gap or corruption.
+5. A cycle that may have lost charge is marked incomplete, so I can't mistake it for a weakening cell. README.md gives the losses that a journal can't reveal.
 6. A cycle's totals are its current integrated over time, and what went in never cancels what came out.
+7. A cycle that has a time gap in it or beside it is always incomplete, every gap is listed, and such a journal is never called clean.
 
 ## Other rules
 - A last record that fails its checksum is corruption, and not a torn tail, even if it's also too short.
 - Unreadable bytes at the end that are longer than one record are corruption, even if they're all zeros. A torn record that follows them is reported too, if it has its whole start marker. Otherwise it's counted with them.
 - A torn record that the tester later appended to is corruption, since it's now in the middle.
 - Two records with the same counter aren't a reset. No time passed between them.
+- A cycle gives each of its reasons once, where it first came up.
 - Cycles are listed in the journal's order. A number that comes back after another gets a new row.
 - An empty file is a clean journal with no cycles.
 - If reading fails partway, no totals are printed.

@@ -1,6 +1,6 @@
 # cellj
 
-Reads a battery tester's binary journal, and shows how much charge went in and came out during each cycle. It recovers from a half-written last record, reports corruption, and counts no charge across a restart of the tester.
+Reads a battery tester's binary journal, and shows how much charge went in and came out during each cycle. It recovers from a half-written last record, reports corruption, and counts no charge across a restart of the tester or a gap in its readings.
 
     stet build -o tmp/cellj
     tmp/cellj sample restart --cycles 3 > tmp/run.ccj
@@ -26,12 +26,23 @@ The kinds of sample are `clean`, `torn`, `corrupt` and `restart`.
 | Exit code | Meaning |
 |-|-|
 | 0 | The journal is clean |
-| 1 | The run was interrupted: a torn tail, a counter reset or a jump in the cycle number |
+| 1 | The run was interrupted: a torn tail, a counter reset, a time gap or a jump in the cycle number |
 | 2 | A wrong command line, a file that can't be read, or output that can't be written |
 | 3 | The journal is corrupt. The records on both sides of the damage are still used |
 | 141 | The output went to a pipe that was closed early, as by `head` |
 
 Between two records, each one's current is taken to flow for half of the time. That's the trapezoid rule, except that each half keeps its own direction and its own cycle. Sums are exact, and are rounded only for printing.
+
+## Time gaps
+A **time gap** is where an intact record's counter is more than 120 seconds above that of the intact record before it, whatever the currents are, and even with corruption between them. Every run starts at zero, so the first intact record is compared with zero. A counter that falls is only a reset, wherever it lands.
+
+A gap is a break, like a reset: no charge is calculated across it, and the cycles on both sides are INCOMPLETE. It's listed at the later record:
+
+    time gap at byte 84000: no readings from 29990.000 s to 33600.000 s
+
+Where one place has several troubles, corruption comes first, then a counter reset or a time gap, and then a jump in the cycle number.
+
+If your lab logs at another rate, `inspect FILE --max-gap SECONDS` replaces the 120 with a whole number from 1 to 1000000. **A loss of records that leaves no more than this limit between two readings can't be seen, and charge is calculated across it.** The same goes for a restart that leaves the counter no lower than it was, and within the limit.
 
 ## The journal
 A journal is a series of 28-byte records, with no header. Numbers are little-endian.
@@ -49,13 +60,13 @@ A journal is a series of 28-byte records, with no header. Numbers are little-end
 A **torn tail** is at most one record's worth of bytes at the very end, which begin as an intact record does and stop early. As much of the checksum and the markers as was written has to be right. The unwritten part, even all of it, may read as zeros. Right after corruption, it also needs its whole start marker. Any other bytes that aren't an intact record are **corruption**.
 
 ## What's proved
-For any journal that doesn't change while it's read:
+For any journal that doesn't change while it's read, and any `--max-gap`:
 - **Records.** A record reads back as it was written, each field from its place above, and is refused if any one of its bytes has changed. No bytes can crash the decoder.
 - **Reading.** Every byte belongs to exactly one intact record, corrupt stretch or torn tail. A corrupt stretch hides no intact record, and no torn tail that has its whole start marker. It ends at the next of those, or at the end of the file. A torn tail is always at the very end, and is something that an interrupted write of an intact record could leave.
 - **A torn tail.** If intact records are followed by an unfinished one, they're all counted, and the tail is reported with its place and size. A torn tail that has its whole start marker is reported after any damage too.
-- **Findings.** Every corrupt stretch, torn tail, counter reset and jump in the cycle number is listed, in the journal's order, and nothing else is.
-- **The verdict.** It's clean exactly when the file is only intact records with no reset or jump between them. It's corrupt exactly when the file is anything but intact records followed by at most one unfinished one. The report's last line and the exit code both give that verdict.
-- **Totals.** Each cycle's charge in and charge out are exactly the sums described above. Charge is counted only between two intact records that are next to each other in the file, with no reset or jump between them.
+- **Findings.** Every corrupt stretch, torn tail, counter reset, time gap and jump in the cycle number is listed, in the journal's order, and nothing else is.
+- **The verdict.** It's clean exactly when the file is only intact records, with no reset, time gap or jump between them and no time gap before the first. It's corrupt exactly when the file is anything but intact records followed by at most one unfinished one. The report's last line and the exit code both give that verdict.
+- **Totals.** Each cycle's charge in and charge out are exactly the sums described above. Charge is counted only between two intact records that are next to each other in the file, with no reset, time gap or jump between them.
 - **Marks.** The cycles on both sides of a break get every reason for it, and keep them. No cycle gets any other.
 - **The report.** It has a line for each cycle and each finding, and nothing else is printed with it. A cycle's line has its number, and its totals to the nearest millionth of a mAh. A marked cycle is always printed as INCOMPLETE, and never as complete or open. An unmarked one is open if it's the last, and otherwise complete.
 
@@ -67,11 +78,12 @@ src/rules.stet defines what an inspection has to find. The proofs are about runs
 
 ## What's only tested
 - That a journal that grows is read up to the size that it had when it was opened, that one that shrinks is an error, and that a pause in a pipe isn't the end.
-- The rest of the report's text: the heading, the reasons after INCOMPLETE, the lines for resets and jumps, and the numbers in the findings and the summary.
+- The rest of the report's text: the heading, the reasons after INCOMPLETE, the lines for resets, time gaps and jumps, and the numbers in the findings and the summary.
+- That `--max-gap` is 120 unless it's given, and which values it takes.
 - The exit codes for a wrong command line, for output that can't be written and for a closed pipe.
 - That the checksum is zlib's, against bytes from an independent encoder.
 - The samples.
 
-The totals are also tested against a simple model, and whole journals under random damage.
+The totals are also tested against a simple model, and whole journals under random damage and the loss of whole records.
 
-Overflow of a total is checked at run time, and would take a journal of petabytes. Damage to several bytes of a record can get past its checksum about once in four billion times, and the proofs then count that record as intact. Damage that leaves just what an interrupted write could have left counts as a torn tail. NOTES.md lists what a journal can't reveal.
+Overflow of a total is checked at run time, and would take a journal of petabytes. Damage to several bytes of a record can get past its checksum about once in four billion times, and the proofs then count that record as intact. Damage that leaves just what an interrupted write could have left counts as a torn tail.

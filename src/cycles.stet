@@ -42,6 +42,13 @@ pub fn Totals.new(max_gap: Milliseconds) -> Totals { Totals { max_gap } }
 
 pub fn is_counter_reset(earlier: Record, later: Record) -> Bool { later.elapsed < earlier.elapsed }
 
+// The latest record's counter. Before the first record it's zero, where every run starts.
+pub fn Totals.elapsed(self) -> Milliseconds { @previous?.elapsed else 0 }
+
+pub fn Totals.has_time_gap_before(self, next: Record) -> Bool {
+  next.elapsed - @elapsed() > @max_gap
+}
+
 // The tester counts cycles up by one, so any other change means a restart or missing records.
 pub fn is_cycle_jump(earlier: Record, later: Record) -> Bool {
   later.cycle < earlier.cycle or later.cycle - earlier.cycle > 1
@@ -122,6 +129,7 @@ pub fn Totals.add(edit self, record: Record) {
 
   var losses = List<Loss>()
   if @damage is some(damage) { losses.push(damage) }
+  if @has_time_gap_before(record) { losses.push(:time_gap) }
 
   var interval: Milliseconds = 0  // It stays 0 across a break, so that no charge is counted.
   if @previous is some(earlier) {

@@ -168,7 +168,7 @@ fn Inspection.add(edit self, piece: Piece, offset: Int, end: ProofOnly<Int>) {
   @parts = proof_only(@parts + [Part { piece, start: offset, end }])
   match piece {
     :intact(record) => {
-      if @totals.previous is some(earlier) { note_breaks(edit @findings, earlier, record, offset) }
+      note_breaks(edit @findings, @totals, record, offset)
       @totals.add(record)
       @record_count += 1
     }
@@ -183,7 +183,12 @@ fn Inspection.add(edit self, piece: Piece, offset: Int, end: ProofOnly<Int>) {
   }
 }
 
-fn note_breaks(edit findings: List<Finding>, earlier: Record, later: Record, offset: Int) {
+fn note_breaks(edit findings: List<Finding>, totals: Totals, later: Record, offset: Int) {
+  if totals.has_time_gap_before(later) {
+    findings.push(:time_gap(offset, totals.elapsed(), later.elapsed))
+  }
+
+  earlier = totals.previous else return
   if is_counter_reset(earlier, later) {
     findings.push(:counter_reset(offset, earlier.elapsed, later.elapsed))
   }

@@ -10,14 +10,21 @@ import ./sample { CycleCount, Kind, write_sample }
 // Totals the charge of each cycle in a battery tester's journal.
 // Exits with 0 if it's clean, 1 if the run was interrupted, 2 on an error and 3 if it's corrupt.
 type Command =
-  | inspect(journal: cli.File)         // report on a journal, without changing it
-  | sample(kind: Kind, SampleOptions)  // print a clean, torn, corrupt or restart journal
+  | inspect(journal: cli.File, InspectOptions)  // report on a journal, without changing it
+  | sample(kind: Kind, SampleOptions)           // print a clean, torn, corrupt or restart journal
+
+data InspectOptions {
+  max_gap: GapSeconds = 120,  // any longer without a reading is a time gap
+}
+
+type GapSeconds = Int where 1 <= it <= 1_000_000
 
 data SampleOptions {
   cycles: CycleCount = 5,  // how many cycles to run
 }
 
 Command is cli.Cli
+InspectOptions is cli.Cli { max_gap as "--max-gap SECONDS" }
 SampleOptions is cli.Cli
 
 const error_code: u8 = 2
@@ -73,12 +80,12 @@ fn main() -> u8 {
   claim run_inspect.calls.size <= 1
   claim if run_inspect called { run_sample never called and cli.report never called }
 
-  // The journal that's inspected is the one that was named.
+  // The journal that's inspected is the one that was named, with the limit that was given.
   claim cli.read<Command>(_, _, _, _, _) called
-  claim after cli.read<Command>(_, _, _, _, _) returned :inspect(_) { run_inspect called }
+  claim after cli.read<Command>(_, _, _, _, _) returned :inspect(_, _) { run_inspect called }
   claim before run_inspect(path, max_gap) {
     any cli.read<Command>(_, _, _, _, _) returned asked {
-      asked is :inspect(file) and path == file.path() and max_gap == 120_000
+      asked is :inspect(file, options) and path == file.path() and max_gap == options.max_gap * 1000
     }
   }
 
@@ -89,7 +96,7 @@ fn main() -> u8 {
   command = cli.read<Command>("cellj") catch e { return cli.report(e) }
   {
     match command {
-      :inspect(journal) => run_inspect(journal.path(), 120_000)
+      :inspect(journal, options) => run_inspect(journal.path(), options.max_gap * 1000)
       :sample(kind, options) => run_sample(kind, options.cycles)
     }
   } catch e {

@@ -19,10 +19,14 @@ fn two_cycles() -> List<u8> {
   first + journal_of([(2, 120, 1000), (2, 180, 1000), (2, 180, -900), (2, 240, -900)])
 }
 
-fn expect_report(journal: [u8], exit_code: Int, report: Str) {
+// For the journals that are kept short by having up to five hours between readings.
+const slow_logging = "--max-gap 18000"
+
+fn expect_report(journal: [u8], exit_code: Int, report: Str, options: Str = "") {
   with_tool(() => {
     write_file("journal", journal)
-    expect run_command("inspect journal") == CommandResult { exit_code, stdout: "{report}\n" }
+    expect run_command("inspect journal {options}")
+      == CommandResult { exit_code, stdout: "{report}\n" }
     expect read_file_bytes("journal") is some(after) and after == journal
   })
 }
@@ -35,7 +39,7 @@ test "a clean journal" with scenarios {
 
     Read 8 intact records. No damage or resets found.
     """
-  expect_report(two_cycles(), 0, report)
+  expect_report(two_cycles(), 0, report, slow_logging)
 }
 
 test "a torn tail" with scenarios {
@@ -47,7 +51,7 @@ test "a torn tail" with scenarios {
     torn tail at byte 196: ignored a partly written record of 14 bytes
     Read 7 intact records. The run was interrupted, but no corruption was found.
     """
-  expect_report(two_cycles()[..210], 1, report)
+  expect_report(two_cycles()[..210], 1, report, slow_logging)
 }
 
 test "corruption in the middle" with scenarios {
@@ -61,7 +65,7 @@ test "corruption in the middle" with scenarios {
     CORRUPTION at byte 28: skipped 28 damaged bytes
     Read 7 intact records. The journal is corrupt.
     """
-  expect_report(journal, 3, report)
+  expect_report(journal, 3, report, slow_logging)
 }
 
 test "a counter reset" with scenarios {
@@ -74,7 +78,7 @@ test "a counter reset" with scenarios {
     counter reset at byte 56: fell from 1800.000 s to 60.000 s
     Read 5 intact records. The run was interrupted, but no corruption was found.
     """
-  expect_report(journal, 1, report)
+  expect_report(journal, 1, report, slow_logging)
 }
 
 test "a missing cycle" with scenarios {
@@ -86,7 +90,7 @@ test "a missing cycle" with scenarios {
     cycle number jump at byte 28: from 1 to 3
     Read 2 intact records. The run was interrupted, but no corruption was found.
     """
-  expect_report(journal_of([(1, 0, 600), (3, 300, 600)]), 1, report)
+  expect_report(journal_of([(1, 0, 600), (3, 300, 600)]), 1, report, slow_logging)
 }
 
 // Three cycles of the clean sample, less the bytes from `start` up to `end`.
@@ -225,7 +229,49 @@ test "charge is counted on each side of a time gap, and not across it" with scen
   expect_report(journal_with_silence(), 1, report)
 }
 
-test "every kind of finding, and every reason for each cycle" with scenarios {
+test "--max-gap can allow a longer time between readings" with scenarios {
+  report = """
+    cycle        in (mAh)       out (mAh)  status
+        1       12.500000        0.000000  complete
+        2     1835.000000        0.000000  complete
+        3       22.500000        0.000000  open: the journal ends in this cycle
+
+    Read 9 intact records. No damage or resets found.
+    """
+  expect_report(journal_with_silence(), 0, report, "--max-gap {each(3610, 1_000_000)}")
+}
+
+test "--max-gap can allow a shorter time, even while no current flows" with scenarios {
+  resting = [30_000, 70_000].flat_map(elapsed => {
+    encode(Record { cycle: 1, elapsed, microamps: 0, microvolts: 0 })
+  })
+
+  journal = charging(1, [10_000, 20_000]) + resting + charging(2, [74_000]) + charging(3, [84_000])
+  report = """
+    cycle        in (mAh)       out (mAh)  status
+        1        7.500000        0.000000  INCOMPLETE: time gap
+        2        3.500000        0.000000  complete
+        3        2.500000        0.000000  open: the journal ends in this cycle
+
+    time gap at byte 84: no readings from 30.000 s to 70.000 s
+    Read 6 intact records. The run was interrupted, but no corruption was found.
+    """
+  expect_report(journal, 1, report, "--max-gap 10")
+}
+
+test "--max-gap takes only a whole number from 1 to 1000000" with scenarios {
+  with_tool(() => {
+    write_file("journal", "")
+    expect run_command("inspect journal --max-gap 1").exit_code == 0
+    for value in ["0", "1000001", "-1", "1.5", "1e3", "2m", "-x", "99999999999999999999", ""] {
+      result = run_command("inspect journal --max-gap {value}")
+      expect result.exit_code == 2 and result.stdout == ""
+      expect result.stderr.starts_with("cellj: --max-gap")
+    }
+  })
+}
+
+test "several kinds of finding, and every reason for each cycle" with scenarios {
   journal = concat([
     journal_of([(6, 0, 600), (6, 10, 600), (7, 10, -600)]),
     encode(Record { cycle: 7, elapsed: 606_007, microamps: -600_000, microvolts: 0 }),
@@ -245,7 +291,7 @@ test "every kind of finding, and every reason for each cycle" with scenarios {
     torn tail at byte 141: ignored a partly written record of 1 byte
     Read 5 intact records. The journal is corrupt.
     """
-  expect_report(journal, 3, report)
+  expect_report(journal, 3, report, slow_logging)
 }
 
 test "a finished last record that fails its checksum isn't a torn tail" with scenarios {
@@ -258,7 +304,7 @@ test "a finished last record that fails its checksum isn't a torn tail" with sce
     CORRUPTION at byte 28: skipped 28 damaged bytes
     Read 1 intact record. The journal is corrupt.
     """
-  expect_report(journal, 3, report)
+  expect_report(journal, 3, report, slow_logging)
 }
 
 test "bytes that are lost from the middle aren't passed off as a torn tail" with scenarios {
@@ -270,7 +316,7 @@ test "bytes that are lost from the middle aren't passed off as a torn tail" with
     CORRUPTION at byte 56: skipped 26 damaged bytes
     Read 2 intact records. The journal is corrupt.
     """
-  expect_report(journal, 3, report)
+  expect_report(journal, 3, report, slow_logging)
 }
 
 test "a torn tail right after corruption" with scenarios {
@@ -285,7 +331,7 @@ test "a torn tail right after corruption" with scenarios {
     torn tail at byte 196: ignored a partly written record of 14 bytes
     Read 6 intact records. The journal is corrupt.
     """
-  expect_report(journal, 3, report)
+  expect_report(journal, 3, report, slow_logging)
 }
 
 test "a journal whose only record is torn" with scenarios {
@@ -293,7 +339,7 @@ test "a journal whose only record is torn" with scenarios {
     torn tail at byte 0: ignored a partly written record of 27 bytes
     Read 0 intact records. The run was interrupted, but no corruption was found.
     """
-  expect_report(two_cycles()[..27], 1, report)
+  expect_report(two_cycles()[..27], 1, report, slow_logging)
 }
 
 test "an empty journal" with scenarios {
