@@ -444,6 +444,9 @@ test "a journal that shrinks while it's read is an error, and not a shorter run"
   with_tool(() => {
     operation = each(first_read, first_read + 1)
     expect inspect_disturbed(journal, operation, () => write_file("journal", journal[..5600]))
-      == CommandResult { exit_code: 2, stderr: "cellj: \"journal\": it's busy\n" }
+      == CommandResult {
+        exit_code: 2,
+        stderr: "cellj: \"journal\": it got shorter while it was being read\n",
+      }
   })
 }
