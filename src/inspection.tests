@@ -1,3 +1,4 @@
+import io
 import system { FakeDisk }
 import ./cycles { Cycle }
 import ./record { encode }
@@ -86,4 +87,14 @@ test "whichever whole records are lost, an unmarked cycle before the last has it
     // Only records from the very end can go unnoticed.
     expect (inspection.verdict() == :clean) == records.join([]).starts_with(bytes)
   }
+}
+
+test "a journal that really is busy isn't said to have got shorter" {
+  if each(false, true) {
+    Disk.open.answer_next(:failed(:busy))
+  } else {
+    Disk.read_at_yielding.answer_next(:failed(:busy))
+  }
+
+  expect inspect_bytes(reading(1, 0)) fails io.Error { reason: :busy, .. }
 }

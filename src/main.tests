@@ -450,3 +450,18 @@ test "a journal that shrinks while it's read is an error, and not a shorter run"
       }
   })
 }
+
+test "a journal got shorter wherever it's cut, and whichever read finds that" with scenarios {
+  var journal = long_journal()
+
+  // With this damage, the later reads are made during the search for the next intact record.
+  if each(false, true) { journal = journal[..280] + List.filled(80_000, u8(0)) }
+
+  kept = each(0, 13, 4096, 50_000, journal.size - 28, journal.size - 1)
+  operation = each(first_read..first_read + 3)
+  with_tool(() => {
+    stderr = "cellj: \"journal\": it got shorter while it was being read\n"
+    expect inspect_disturbed(journal, operation, () => write_file("journal", journal[..kept]))
+      == CommandResult { exit_code: 2, stderr }
+  })
+}
