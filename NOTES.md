@@ -25,7 +25,7 @@
 - Cycles are listed in the journal's order. A number that comes back after another gets a new row.
 - An empty file is a clean journal with no cycles.
 - If reading fails partway, no totals are printed.
-- A journal that's still growing is read up to the size that it had when it was opened. One that gets shorter before it has all been read is a read error.
+- A journal that's still growing is read up to the size that it had when it was opened. One that gets shorter before it has all been read is a read error, which names the file and says "it got shorter while it was being read". It's called busy only if it really is, or if it's back to its full size, or can't be measured, just after the read that failed.
 - Voltage is covered by the checksum, but isn't reported.
 - The report goes wherever the shell sends it, even onto the journal itself, as with `inspect FILE >> FILE`.
 - `sample` refuses to write to a terminal.

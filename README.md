@@ -77,7 +77,7 @@ Whatever happens to the file:
 src/rules.stet defines what an inspection has to find. The proofs are about runs that finish, and the report and the verdict's exit code also need output that can be written. They take Stet's library as given, including its CRC-32, its reader and its parsing of the command line.
 
 ## What's only tested
-- That a journal that grows is read up to the size that it had when it was opened, that one that shrinks is an error, and that a pause in a pipe isn't the end.
+- That a journal that grows is read up to the size that it had when it was opened, that one that shrinks is an error that says so, and that a pause in a pipe isn't the end.
 - The rest of the report's text: the heading, the reasons after INCOMPLETE, the lines for resets, time gaps and jumps, and the numbers in the findings and the summary.
 - That `--max-gap` is 120 unless it's given, and which values it takes.
 - The exit codes for a wrong command line, for output that can't be written and for a closed pipe.

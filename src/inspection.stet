@@ -4,7 +4,7 @@ part proofs/inspection
 import io
 import system
 import ./cycles { Loss, Totals, is_counter_reset, is_cycle_jump }
-import ./journal { Part, Piece, Span, covers, end_of, read_piece }
+import ./journal { GotShorter, Part, Piece, Span, covers, end_of, got_shorter, read_piece }
 import ./record { Milliseconds, Record, is_plainly_unfinished, is_unfinished, starts_intact }
 import ./rules {
   begins_with_records, carries_on, charge_of, counter_before, findings_of, has_loss, is_clean,
@@ -47,12 +47,12 @@ pub type Inspection {
     }
   }
 
-pub fn inspect(path: Path, max_gap: Milliseconds) -> Inspection fails io.Error {
+pub fn inspect(path: Path, max_gap: Milliseconds) -> Inspection fails io.Error | GotShorter {
   claim never uses files except [files.read]
   claim if succeeds { result.totals.max_gap == max_gap }
 
   // It fails exactly when the file can't be opened or read, and never because of what's in it.
-  claim fails == (io.reader failed or io.Reader.fill failed)
+  claim fails == (io.open failed or io.Reader.fill failed)
 
   // Every byte is accounted for. Inspection's own claims say what's made of each part.
   claim every contents: List<u8> {
@@ -140,10 +140,11 @@ pub fn inspect(path: Path, max_gap: Milliseconds) -> Inspection fails io.Error {
     a_time_gap_is_reported(result.parts, n, max_gap)
   }
 
-  var input = io.reader(path), inspection = Inspection { totals: Totals.new(max_gap) }
+  file = io.open(path)
+  var input = file.reader(), inspection = Inspection { totals: Totals.new(max_gap) }
   loop {
     // A failure leaves the loop. Saying so shortens the search.
-    invariant io.reader never failed and io.Reader.fill never failed
+    invariant io.open never failed and io.Reader.fill never failed
     invariant every contents: List<u8> {
       if io.holds(path.display(), contents) {
         input.position() <= contents.size and covers(inspection.parts, contents, input.position())
@@ -151,7 +152,12 @@ pub fn inspect(path: Path, max_gap: Milliseconds) -> Inspection fails io.Error {
     }
 
     offset = input.position()
-    piece = read_piece(edit input) else return inspection
+    next = read_piece(edit input) catch failure {
+      if got_shorter(file, input, failure) { fail GotShorter { path: file.name } }
+      fail failure
+    }
+
+    piece = next else return inspection
     inspection.add(piece, offset, proof_only(input.position()))
   }
 }

@@ -51,6 +51,22 @@ pub spec fn end_of(parts: [Part], count: Int) -> Int {
   if 0 < count <= parts.size { parts[count - 1].end } else { 0 }
 }
 
+// The failure for a journal that's cut short before it has all been read.
+pub data GotShorter { path: Text }
+
+pub GotShorter is Shown {
+  fn text(self) -> LogLine { "{@path}: it got shorter while it was being read" }
+}
+
+// Whether a read failed because the file is shorter than when `input` began on it. A Reader calls
+// that :busy, as it does a file that really is busy, so only the size can tell them apart.
+pub fn got_shorter(file: io.File, input: io.Reader, failure: io.Error) -> Bool {
+  if failure.reason is not :busy { return false }
+  size_when_opened = input.size() else return false  // A pipe has none.
+  size_now = file.size() catch _ { return false }    // Then the read's own failure stands.
+  size_now < size_when_opened
+}
+
 // Returns the next piece, or none at the end of the journal.
 pub fn read_piece(edit input: io.Reader) -> Piece? fails io.Error {
   require input.end == system.no_limit
