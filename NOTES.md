@@ -1,11 +1,7 @@
 # Notes
 
 ## Open questions
-- **Should a record say that it's the last of a run?** With the fields that the spec lists, a finished run looks just like a power cut between two records. So the last cycle is never called complete: at best it's "open".
-- **Can the tester skip cycle numbers, or reuse them?** We assume that it counts up by one. Any other change is a break, like a counter reset.
-- **Should a short tail that might be damage be called corruption?** A tail that stops before its checksum has only its start marker to check, so we call it torn. But two torn records in a row can leave the same bytes, and so can the loss of everything from inside one record to inside the last. Treating a second start marker or a closing CR LF as corruption would catch most of those, and would misname a rare real tear.
-- **Can a power cut leave more than one record's worth of zeros?** We assume that each record reaches the disk before the next is written, so more than that is corruption. If the tester buffers its writes, an ordinary power cut can be reported as corruption.
-- **Will journals be inspected during a run?** A record that's still being written looks like a torn tail, so the report says that the run was interrupted. To know better, we'd need the tester to hold a lock.
+None.
 
 ## Rules that must always hold
 1. Inspecting a journal never changes it.
@@ -18,7 +14,7 @@
 
 ## Other rules
 - A last record that fails its checksum is corruption, and not a torn tail, even if it's also too short.
-- Unreadable bytes at the end that are longer than one record are corruption, even if they're all zeros. A torn record that follows them is reported too, if it has its whole start marker. Otherwise it's counted with them.
+- Unreadable bytes at the end that are longer than one record are corruption, even if they're all zeros, since each record reaches the disk before the next is written. A torn record that follows them is reported too, if it has its whole start marker. Otherwise it's counted with them.
 - A torn record that the tester later appended to is corruption, since it's now in the middle.
 - Two records with the same counter aren't a reset. No time passed between them.
 - A cycle gives each of its reasons once, where it first came up.

@@ -45,12 +45,12 @@ Where one place has several troubles, corruption comes first, then a counter res
 If your lab logs at another rate, `inspect FILE --max-gap SECONDS` replaces the 120 with a whole number from 1 to 1000000. **A loss of records that leaves no more than this limit between two readings can't be seen, and charge is calculated across it.** The same goes for a restart that leaves the counter no lower than it was, and within the limit.
 
 ## The journal
-A journal is a series of 28-byte records, with no header. Numbers are little-endian.
+A journal is a series of 28-byte records, with no header and no end-of-run mark. Numbers are little-endian.
 
 | Offset | Size | Field |
 |-:|-:|-|
 | 0 | 4 | The start marker, `CCJ1` |
-| 4 | 4 | Cycle number, unsigned, counting up by one |
+| 4 | 4 | Cycle number, unsigned, counting up by one. Any other change is a jump, which is a break |
 | 8 | 6 | Elapsed time in milliseconds, unsigned, running on from cycle to cycle |
 | 14 | 4 | Current in microamps, signed. Positive charges the cell |
 | 18 | 4 | Voltage in microvolts, signed |
@@ -58,6 +58,8 @@ A journal is a series of 28-byte records, with no header. Numbers are little-end
 | 26 | 2 | The end marker, CR LF |
 
 A **torn tail** is at most one record's worth of bytes at the very end, which begin as an intact record does and stop early. As much of the checksum and the markers as was written has to be right. The unwritten part, even all of it, may read as zeros. Right after corruption, it also needs its whole start marker. Any other bytes that aren't an intact record are **corruption**.
+
+A journal may be inspected during a run. A record that's still being written then shows as a torn tail.
 
 ## What's proved
 For any journal that doesn't change while it's read, and any `--max-gap`:
