@@ -11,6 +11,8 @@ None.
 5. A cycle that may have lost charge is marked incomplete, so I can't mistake it for a weakening cell. README.md gives the losses that a journal can't reveal.
 6. A cycle's totals are its current integrated over time, and what went in never cancels what came out.
 7. A cycle that has a time gap in it or beside it is always incomplete, every gap is listed, and such a journal is never called clean.
+8. An INCOMPLETE or open cycle never gets a percentage or becomes the baseline, and its totals never affect the end of life.
+9. `life`, in either form, never disagrees with `inspect` about totals, statuses or findings.
 
 ## Other rules
 - A last record that fails its checksum is corruption, and not a torn tail, even if it's also too short.
@@ -24,4 +26,9 @@ None.
 - A journal that's still growing is read up to the size that it had when it was opened. One that gets shorter before it has all been read is a read error, which names the file and says "it got shorter while it was being read". It's called busy only if it really is, or if it's back to its full size, or can't be measured, just after the read that failed.
 - Voltage is covered by the checksum, but isn't reported.
 - The report goes wherever the shell sends it, even onto the journal itself, as with `inspect FILE >> FILE`.
+- Charge that's too little to show in the table still counts as some, for a percentage and for the baseline.
+- A percentage that's too long for its column is printed in full, and pushes the rest of its row along.
+- With no cycles, `life` prints no table, as `inspect` doesn't, but still prints its two lines.
+- A `--baseline` that can't be used exits with 2 even if the journal is corrupt. If it fails in several ways, the message gives the first of these: no row or several rows, not complete, no charge given out.
+- With `--csv`, standard error holds part of the report, so a failure to write there is an error too.
 - `sample` refuses to write to a terminal.
