@@ -2,6 +2,7 @@
 import cli
 import io
 import ./inspection { Verdict, inspect }
+import ./life { life_of }
 import ./record { Milliseconds }
 import ./report { print_report, report_of }
 import ./rules { is_clean, is_undamaged }
@@ -11,13 +12,20 @@ import ./sample { CycleCount, Kind, write_sample }
 // Exits with 0 if it's clean, 1 if the run was interrupted, 2 on an error and 3 if it's corrupt.
 type Command =
   | inspect(journal: cli.File, InspectOptions)  // report on a journal, without changing it
+  | life(journal: cli.File, LifeOptions)        // report how the cell fades, and its end of life
   | sample(kind: Kind, SampleOptions)           // print a clean, torn, corrupt or restart journal
 
 data InspectOptions {
-  max_gap: GapSeconds = 120,  // any longer without a reading is a time gap
+  max_gap: GapSeconds = default_max_gap,  // any longer without a reading is a time gap
+}
+
+data LifeOptions {
+  max_gap: GapSeconds = default_max_gap,  // any longer without a reading is a time gap
 }
 
 type GapSeconds = Int where 1 <= it <= 1_000_000
+
+const default_max_gap = 120
 
 data SampleOptions {
   cycles: CycleCount = 5,  // how many cycles to run
@@ -25,6 +33,7 @@ data SampleOptions {
 
 Command is cli.Cli
 InspectOptions is cli.Cli { max_gap as "--max-gap SECONDS" }
+LifeOptions is cli.Cli { max_gap as "--max-gap SECONDS" }
 SampleOptions is cli.Cli
 
 const error_code: u8 = 2
@@ -45,7 +54,7 @@ fn run_inspect(journal: Path, max_gap: Milliseconds) -> u8 {
   // Then it prints that journal's report, and nothing else.
   claim if succeeds {
     any inspect(path, limit) returned inspection {
-      path == journal and limit == max_gap and io.printed() == report_of(inspection)
+      path == journal and limit == max_gap and io.printed() == report_of(inspection, none)
     }
   }
 
@@ -57,7 +66,14 @@ fn run_inspect(journal: Path, max_gap: Milliseconds) -> u8 {
   }
 
   inspection = inspect(journal, max_gap)
-  print_report(inspection)
+  print_report(inspection, life: none)
+  exit_code(inspection.verdict())
+}
+
+fn run_life(journal: Path, options: LifeOptions) -> u8 {
+  inspection = inspect(journal, options.max_gap * 1000)
+  life = life_of(inspection.totals.cycles)
+  print_report(inspection, life)
   exit_code(inspection.verdict())
 }
 
@@ -76,9 +92,11 @@ fn main() -> u8 {
   claim never uses files except [files.read]
 
   // Nothing is added to a report, or printed in place of one.
-  claim never uses Stdout except [run_inspect, run_sample, cli.read, cli.report]
+  claim never uses Stdout except [run_inspect, run_life, run_sample, cli.read, cli.report]
   claim run_inspect.calls.size <= 1
-  claim if run_inspect called { run_sample never called and cli.report never called }
+  claim if run_inspect called {
+    run_life never called and run_sample never called and cli.report never called
+  }
 
   // The journal that's inspected is the one that was named, with the limit that was given.
   claim cli.read<Command>(_, _, _, _, _) called
@@ -97,6 +115,7 @@ fn main() -> u8 {
   {
     match command {
       :inspect(journal, options) => run_inspect(journal.path(), options.max_gap * 1000)
+      :life(journal, options) => run_life(journal.path(), options)
       :sample(kind, options) => run_sample(kind, options.cycles)
     }
   } catch e {

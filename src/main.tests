@@ -465,3 +465,146 @@ test "a journal got shorter wherever it's cut, and whichever read finds that" wi
       == CommandResult { exit_code: 2, stderr }
   })
 }
+
+// What goes wrong after a cycle's first record, while no current flows.
+type Mishap =
+  | noise                     // five bytes that aren't a record
+  | reset(to: Milliseconds)   // the counter falls
+  | rest(time: Milliseconds)  // no readings, which is a time gap if it's too long
+
+// A cycle that charges for a time and then drains for a time. It does both at 360 A, so ten
+// milliseconds are one mAh.
+data Run {
+  number: u32,
+  charging: Milliseconds,
+  draining: Milliseconds,
+  mishaps: List<Mishap>,
+  pause: Milliseconds = 0,  // between the two
+}
+
+fn run(number: u32, charging: Milliseconds, draining: Milliseconds, mishaps: [Mishap] = []) -> Run {
+  Run { number, charging, draining, mishaps }
+}
+
+// Each cycle has nine records.
+fn journal_of_runs(runs: [Run]) -> List<u8> {
+  var journal = List<u8>(), elapsed = 0
+  for each_run in runs {
+    cycle = each_run.number
+    journal.extend(encode(Record { cycle, elapsed, microamps: 0, microvolts: 0 }))
+    for mishap in each_run.mishaps {
+      match mishap {
+        :noise => journal.extend("noise")
+        :reset(to) => elapsed = to
+        :rest(time) => elapsed += time
+      }
+    }
+
+    phases = [(360, 0, each_run.charging), (-360, each_run.pause, each_run.draining)]
+    for (amps, pause, time) in phases {
+      for (current, wait) in [(0, pause), (amps, 0), (amps, time), (0, 0)] {
+        elapsed += wait
+        microamps = i32(current * 1_000_000)
+        journal.extend(encode(Record { cycle, elapsed, microamps, microvolts: 0 }))
+      }
+    }
+  }
+
+  journal
+}
+
+fn expect_life(journal: [u8], exit_code: Int, report: Str, options: Str = "") {
+  with_tool(() => {
+    write_file("journal", journal)
+    expect run_command("life journal {options}")
+      == CommandResult { exit_code, stdout: "{report}\n" }
+    expect read_file_bytes("journal") is some(after) and after == journal
+  })
+}
+
+test "interrupted cycles get no percentages, and don't look like a dead cell" with scenarios {
+  journal = journal_of_runs([
+    run(1, 10_000, 10_000),
+    run(2, 10_000, 9900),
+    Run { ..run(3, 10_000, 4500, [:reset(0)]), pause: 92 },
+    run(4, 10_000, 3000, [:rest(200_000)]),
+    run(5, 10_000, 2000, [:noise]),
+    run(6, 10_000, 1000),
+  ])
+  report = """
+    cycle        in (mAh)       out (mAh)  efficiency   retention  status
+        1     1000.000000     1000.000000    100.000%    100.000%  complete
+        2     1000.000000      990.000000     99.000%     99.000%  complete
+        3     1000.000000      450.000000           -           -  INCOMPLETE: counter reset
+        4     1000.000000      300.000000           -           -  INCOMPLETE: time gap
+        5     1000.000000      200.000000           -           -  INCOMPLETE: corruption
+        6     1000.000000      100.000000           -           -  INCOMPLETE: torn tail
+
+    counter reset at byte 532: fell from 39.900 s to 0.000 s
+    time gap at byte 784: no readings from 14.592 s to 214.592 s
+    CORRUPTION at byte 1036: skipped 5 damaged bytes
+    torn tail at byte 1517: ignored a partly written record of 5 bytes
+    Read 54 intact records. The journal is corrupt.
+    Baseline: cycle 1, 1000.000000 mAh.
+    """
+  expect_life(concat([journal, "CCJ1", [6]]), 3, report)
+}
+
+test "with no baseline there's no retention" with scenarios {
+  report = """
+    cycle        in (mAh)       out (mAh)  efficiency   retention  status
+        1     1000.000000        0.000000      0.000%           -  complete
+        2     1000.000000      990.000000           -           -  open: the journal ends in this cycle
+
+    Read 18 intact records. No damage or resets found.
+    Baseline: none.
+    """
+  expect_life(journal_of_runs([run(1, 10_000, 0), run(2, 10_000, 9900)]), 0, report)
+}
+
+test "percentages come from the exact totals, and may overflow their columns" with scenarios {
+  // Each reading is a cycle number, a time in milliseconds and a current in microamps.
+  readings: List<(u32, Milliseconds, i32)> = [
+    (1, 0, 3),
+    (1, 1, 3),
+    (1, 1, -1),
+    (1, 2, -1),
+    (2, 2, 1),
+    (2, 3, 1),
+    (2, 3, -3600),
+    (2, 4, -3600),
+    (3, 4, 0),
+  ]
+  journal = readings.flat_map(((cycle, elapsed, microamps)) => {
+    encode(Record { cycle, elapsed, microamps, microvolts: 0 })
+  })
+
+  report = """
+    cycle        in (mAh)       out (mAh)  efficiency   retention  status
+        1        0.000000        0.000000     33.333%      0.028%  complete
+        2        0.000000        0.000001  360000.000%    100.000%  complete
+        3        0.000000        0.000000           -           -  open: the journal ends in this cycle
+
+    Read 9 intact records. No damage or resets found.
+    Baseline: cycle 2, 0.000001 mAh.
+    """
+  expect_life(journal, 0, report)
+}
+
+test "the life of an empty journal" with scenarios {
+  report = """
+    Read 0 intact records. No damage or resets found.
+    Baseline: none.
+    """
+  expect_life([], 0, report)
+}
+
+test "life has the same errors as inspect" with scenarios {
+  with_tool(() => {
+    expect run_command("life x") == run_command("inspect x")
+    write_file("journal", "")
+    result = run_command("life journal --max-gap {each("0", "1000001", "1.5")}")
+    expect result.exit_code == 2 and result.stdout == ""
+    expect result.stderr.starts_with("cellj: --max-gap")
+  })
+}

@@ -3,26 +3,30 @@ import io
 import ./cycles { Charge, Cycle }
 import ./inspection { Finding, Inspection }
 import ./journal { Span }
+import ./life { Life, Percentage, efficiency }
 import ./record { Milliseconds }
 
 // A nanoamp-hour is 3,600 microamp-milliseconds, and a Charge counts halves of those.
 const charge_per_nanoamp_hour = 2 * 3600
 
-// The whole report: a line for each cycle and for each finding, in order, and then the summary.
-pub spec fn report_of(inspection: Inspection) -> [u8] {
-  table_of(inspection.totals.cycles) + list_of(inspection.findings) + line(summary(inspection))
+// The whole report: a line for each cycle and for each finding, in order, and then the summary. The
+// cell's life, if it's given, adds two columns and the lines at the end.
+pub spec fn report_of(inspection: Inspection, life: Life?) -> [u8] {
+  table_of(inspection.totals.cycles, life)
+    + list_of(inspection.findings)
+    + line(ending(inspection, life))
 }
 
-spec fn table_of(cycles: [Cycle]) -> [u8] {
+spec fn table_of(cycles: [Cycle], life: Life?) -> [u8] {
   last = cycles.last() else return []
-  line(heading())
-    + rows_of(cycles[..cycles.size - 1])
-    + line(cycle_row(last, is_last: true))
+  line(heading(life))
+    + rows_of(cycles[..cycles.size - 1], life)
+    + line(cycle_row(last, is_last: true, life))
     + line("")
 }
 
-spec fn rows_of(cycles: [Cycle]) -> [u8] {
-  cycles.flat_map(cycle => "{cycle_row(cycle, is_last: false)}\n".bytes)
+spec fn rows_of(cycles: [Cycle], life: Life?) -> [u8] {
+  cycles.flat_map(cycle => "{cycle_row(cycle, is_last: false, life)}\n".bytes)
 }
 
 spec fn list_of(findings: [Finding]) -> [u8] {
@@ -31,25 +35,25 @@ spec fn list_of(findings: [Finding]) -> [u8] {
 
 spec fn line(text: Str) -> [u8] { text.bytes + ['\n'] }
 
-pub fn print_report(inspection: Inspection) fails io.Error {
-  claim if succeeds { io.printed() == report_of(inspection) }
+pub fn print_report(inspection: Inspection, life: Life?) fails io.Error {
+  claim if succeeds { io.printed() == report_of(inspection, life) }
 
   cycles = inspection.totals.cycles
   if cycles.last() is some(last) {
-    print_line(heading())
-    print_earlier_cycles(cycles[..cycles.size - 1])
-    print_line(cycle_row(last, is_last: true))
+    print_line(heading(life))
+    print_earlier_cycles(cycles[..cycles.size - 1], life)
+    print_line(cycle_row(last, is_last: true, life))
     print_line("")
   }
 
   print_findings(inspection.findings)
-  print_line(summary(inspection))
+  print_line(ending(inspection, life))
 }
 
-fn print_earlier_cycles(cycles: [Cycle]) fails io.Error {
-  claim if succeeds { io.printed() == rows_of(cycles) }
+fn print_earlier_cycles(cycles: [Cycle], life: Life?) fails io.Error {
+  claim if succeeds { io.printed() == rows_of(cycles, life) }
 
-  io.with_stdout(add => for cycle in cycles { add("{cycle_row(cycle, is_last: false)}\n") })
+  io.with_stdout(add => for cycle in cycles { add("{cycle_row(cycle, is_last: false, life)}\n") })
 }
 
 fn print_findings(findings: [Finding]) fails io.Error {
@@ -64,22 +68,41 @@ fn print_line(text: Str) fails io.Error {
   io.with_stdout(add => add("{text}\n"))
 }
 
-fn heading() -> Text { row("cycle", "in (mAh)", "out (mAh)", "status") }
-
-fn row(cycle: Str, charge_in: Str, charge_out: Str, status: Str) -> Text {
-  "{cycle.pad_start(5)}  {charge_in.pad_start(14)}  {charge_out.pad_start(14)}  {status}"
+fn heading(life: Life?) -> Text {
+  fade = if life is none { "" } else { fade_columns("efficiency", "retention") }
+  row("cycle", "in (mAh)", "out (mAh)", fade, "status")
 }
 
-fn cycle_row(cycle: Cycle, is_last: Bool) -> Text {
+fn row(cycle: Str, charge_in: Str, charge_out: Str, fade: Str, status: Str) -> Text {
+  "{cycle.pad_start(5)}  {charge_in.pad_start(14)}  {charge_out.pad_start(14)}  {fade}{status}"
+}
+
+fn fade_columns(efficiency_cell: Str, retention_cell: Str) -> Text {
+  "{efficiency_cell.pad_start(10)}  {retention_cell.pad_start(10)}  "
+}
+
+fn cycle_row(cycle: Cycle, is_last: Bool, life: Life?) -> Text {
   charge_in = milliamp_hours(cycle.charge_in)
   charge_out = milliamp_hours(cycle.charge_out)
-  row("{cycle.number}", charge_in, charge_out, status(cycle, is_last))
+  fade = if life is some(known) { fade_of(cycle, is_last, known) } else { "" }
+  row("{cycle.number}", charge_in, charge_out, fade, status(cycle, is_last))
+}
+
+fn fade_of(cycle: Cycle, is_last: Bool, life: Life) -> Text {
+  fade_columns(
+    percent_cell(efficiency(cycle, is_last)),
+    percent_cell(life.retention(cycle, is_last)),
+  )
+}
+
+fn percent_cell(percentage: Percentage?) -> Text {
+  if percentage is some(known) { "{percent(known)}%" } else { "-" }
 }
 
 // Each column shows what its heading says. As a claim of cycle_row, this would swamp the proof of
 // print_report.
 pub proof fn a_row_shows_its_cycle(cycle: Cycle, is_last: Bool) {
-  claim cycle_row(cycle, is_last)
+  claim cycle_row(cycle, is_last, none)
     == "{cycle.number}".pad_start(5)
       + "  {milliamp_hours(cycle.charge_in).pad_start(14)}"
       + "  {milliamp_hours(cycle.charge_out).pad_start(14)}"
@@ -110,6 +133,10 @@ fn milliamp_hours(charge: Charge) -> Text {
   "{nanoamp_hours / 1_000_000}.{Int(nanoamp_hours % 1_000_000).zero_pad(6)}"
 }
 
+fn percent(thousandths: Percentage) -> Text {
+  "{thousandths / 1000}.{Int(thousandths % 1000).zero_pad(3)}"
+}
+
 fn seconds(time: Milliseconds) -> Text { "{time / 1000}.{(time % 1000).zero_pad(3)} s" }
 
 fn describe(finding: Finding) -> Text {
@@ -123,6 +150,17 @@ fn describe(finding: Finding) -> Text {
       "time gap at byte {offset}: no readings from {seconds(from)} to {seconds(to)}"
     :cycle_jump(offset, from, to) => "cycle number jump at byte {offset}: from {from} to {to}"
   }
+}
+
+// The lines that follow the findings.
+fn ending(inspection: Inspection, life: Life?) -> Text {
+  known = life else return summary(inspection)
+  "{summary(inspection)}\n{baseline_line(known)}"
+}
+
+fn baseline_line(life: Life) -> Text {
+  baseline = life.baseline else return "Baseline: none."
+  "Baseline: cycle {baseline.number}, {milliamp_hours(baseline.charge_out)} mAh."
 }
 
 fn summary(inspection: Inspection) -> Text {
