@@ -4,15 +4,32 @@ import ./cycles { Charge, Cycle }
 // A new cell takes this many cycles to settle.
 const settling_cycles = 5
 
+// One cold night shouldn't condemn a cell, so it takes this many low cycles in a row.
+const lows_to_end = 3
+
 // A percentage in thousandths, so 99.875% is 99,875.
 pub type Percentage = i128 where it >= 0
 
-pub type Life { pub readonly baseline: Cycle? }
+// A cycle is low if its retention is below this percentage.
+pub type Threshold = Int where 1 <= it <= 99
 
-pub fn life_of(cycles: [Cycle]) -> Life {
+// Each number is a cycle's.
+pub type EndOfLife =
+  | ended(first_low: u32, last_good: u32)
+  | not_confirmed(low_since: u32)
+  | not_reached(last_complete: u32)
+  | unknown  // There's no baseline.
+
+pub type Life {
+  pub readonly baseline: Cycle?,
+  pub readonly end_at: Threshold,
+  pub readonly end: EndOfLife,
+}
+
+pub fn life_of(cycles: [Cycle], end_at: Threshold) -> Life {
   complete = complete_cycles(cycles)
-  at = settled_baseline(complete) else return Life { baseline: none }
-  Life { baseline: complete[at] }
+  at = settled_baseline(complete) else return Life { baseline: none, end_at, end: :unknown }
+  Life { baseline: complete[at], end_at, end: end_of_life(complete, at, end_at) }
 }
 
 // The last cycle is open at best, since a journal doesn't say whether it finished.
@@ -40,6 +57,23 @@ fn settled_baseline(complete: [Cycle]) -> Size? {
   }
 
   best
+}
+
+// Judges the cycles after the baseline, which is given by its position.
+fn end_of_life(complete: [Cycle], baseline: Size, end_at: Threshold) -> EndOfLife {
+  require baseline < complete.size
+
+  var last_good = baseline
+  for at in baseline + 1..complete.size {
+    is_low = complete[at].charge_out * 100 < complete[baseline].charge_out * end_at
+    if not is_low { last_good = at }
+    if at - last_good == lows_to_end {
+      return :ended(complete[last_good + 1].number, complete[last_good].number)
+    }
+  }
+
+  if complete.get(last_good + 1) is some(low) { return :not_confirmed(low.number) }
+  :not_reached(complete[last_good].number)
 }
 
 pub fn efficiency(cycle: Cycle, is_last: Bool) -> Percentage? {

@@ -4,7 +4,7 @@ fn giving(charges: [Charge]) -> List<Cycle> {
     + [Cycle { number: u32(charges.size + 1), charge_out: 5000 }]
 }
 
-fn baseline_number(cycles: [Cycle]) -> u32? { life_of(cycles).baseline?.number }
+fn baseline_number(cycles: [Cycle]) -> u32? { life_of(cycles, 80).baseline?.number }
 
 test "the baseline is the best of the first five, and the earliest on a tie" {
   expect baseline_number(giving([1, 2, 3, 4, 5, 6])) == 5
@@ -27,4 +27,34 @@ test "a percentage is rounded to thousandths, with halves up" {
   expect percentage(1, 200_000) == 1 and percentage(1, 200_001) == 0
   expect percentage(5, 200_000) == 3 and percentage(2, 3) == 66_667
   expect percentage(i128(Int.max_value()) * 1000, 1) == i128(Int.max_value()) * 100_000_000
+}
+
+fn end_of(cycles: [Cycle]) -> EndOfLife { life_of(cycles, 80).end }
+
+test "life ends at the first of three low cycles, and a recovery doesn't undo it" {
+  expect end_of(giving([100, 79, 0, 79])) == :ended(2, 1)
+  expect end_of(giving([100, 79, 79, 80, 79, 79, 79, 100, 1, 1, 1])) == :ended(5, 4)
+}
+
+test "one or two low cycles at the end don't confirm it" {
+  expect end_of(giving([100, 90, 79])) == :not_confirmed(3)
+  expect end_of(giving([100, 79, 80, 79, 79])) == :not_confirmed(4)
+  expect end_of(giving([100, 79, 79, 80])) == :not_reached(4)
+}
+
+test "cycles before the baseline aren't judged" {
+  expect end_of(giving([10, 10, 10, 100])) == :not_reached(4)
+  expect end_of(giving([0, 0, 0])) == :unknown
+}
+
+test "an incomplete cycle neither counts nor breaks a streak" {
+  var cycles = giving([100, 50, each(0, 100), 50])
+  cycles[2].losses.push(:corruption)
+  expect end_of(cycles) == :not_confirmed(2)
+  cycles.insert(4, Cycle { number: 9, charge_out: 50 })
+  expect end_of(cycles) == :ended(2, 1)
+}
+
+test "a cycle is low even if its retention is printed as 80.000%" {
+  expect end_of(giving([1_000_000_000, 799_999_999])) == :not_confirmed(2)
 }

@@ -546,6 +546,7 @@ test "interrupted cycles get no percentages, and don't look like a dead cell" wi
     torn tail at byte 1517: ignored a partly written record of 5 bytes
     Read 54 intact records. The journal is corrupt.
     Baseline: cycle 1, 1000.000000 mAh.
+    End of life (80%): not reached by cycle 2.
     """
   expect_life(concat([journal, "CCJ1", [6]]), 3, report)
 }
@@ -558,6 +559,7 @@ test "with no baseline there's no retention" with scenarios {
 
     Read 18 intact records. No damage or resets found.
     Baseline: none.
+    End of life (80%): unknown.
     """
   expect_life(journal_of_runs([run(1, 10_000, 0), run(2, 10_000, 9900)]), 0, report)
 }
@@ -587,6 +589,7 @@ test "percentages come from the exact totals, and may overflow their columns" wi
 
     Read 9 intact records. No damage or resets found.
     Baseline: cycle 2, 0.000001 mAh.
+    End of life (80%): not reached by cycle 2.
     """
   expect_life(journal, 0, report)
 }
@@ -595,6 +598,7 @@ test "the life of an empty journal" with scenarios {
   report = """
     Read 0 intact records. No damage or resets found.
     Baseline: none.
+    End of life (80%): unknown.
     """
   expect_life([], 0, report)
 }
@@ -606,5 +610,122 @@ test "life has the same errors as inspect" with scenarios {
     result = run_command("life journal --max-gap {each("0", "1000001", "1.5")}")
     expect result.exit_code == 2 and result.stdout == ""
     expect result.stderr.starts_with("cellj: --max-gap")
+  })
+}
+
+test "a cell that dips, reaches exactly 80% and then dies" with scenarios {
+  journal = journal_of_runs([
+    run(1, 11_000, 9500),
+    run(2, 10_100, 10_000),
+    run(3, 10_000, 9900),
+    run(4, 8000, 7900),
+    run(5, 7900, 7800),
+    run(6, 8100, 8000),
+    run(7, 8100, 7999),
+    run(8, 7900, 7800),
+    run(9, 7100, 7000),
+    run(10, 8300, 8200),
+    run(11, 8000, 3000),
+  ])
+  report = """
+    cycle        in (mAh)       out (mAh)  efficiency   retention  status
+        1     1100.000000      950.000000     86.364%     95.000%  complete
+        2     1010.000000     1000.000000     99.010%    100.000%  complete
+        3     1000.000000      990.000000     99.000%     99.000%  complete
+        4      800.000000      790.000000     98.750%     79.000%  complete
+        5      790.000000      780.000000     98.734%     78.000%  complete
+        6      810.000000      800.000000     98.765%     80.000%  complete
+        7      810.000000      799.900000     98.753%     79.990%  complete
+        8      790.000000      780.000000     98.734%     78.000%  complete
+        9      710.000000      700.000000     98.592%     70.000%  complete
+       10      830.000000      820.000000     98.795%     82.000%  complete
+       11      800.000000      300.000000           -           -  open: the journal ends in this cycle
+
+    Read 99 intact records. No damage or resets found.
+    Baseline: cycle 2, 1000.000000 mAh.
+    End of life (80%): cycle 7. Last at or above it: cycle 6.
+    """
+  expect_life(journal, 0, report)
+}
+
+test "incomplete cycles are passed over on the way to the end of life" with scenarios {
+  journal = journal_of_runs([
+    run(1, 12_500, 12_000, [:noise]),
+    run(2, 10_000, 10_000),
+    run(3, 9100, 9000, [:rest(31_136)]),
+    run(4, 8600, 4000, [:reset(104)]),
+    run(5, 7900, 7800),
+    run(6, 9600, 9500, [:noise]),
+    run(7, 7700, 7600),
+    run(8, 7500, 0),
+    run(9, 7000, 6900),
+  ])
+  report = """
+    cycle        in (mAh)       out (mAh)  efficiency   retention  status
+        1     1250.000000     1200.000000           -           -  INCOMPLETE: corruption
+        2     1000.000000     1000.000000    100.000%    100.000%  complete
+        3      910.000000      900.000000     98.901%     90.000%  complete
+        4      860.000000      400.000000           -           -  INCOMPLETE: counter reset
+        5      790.000000      780.000000     98.734%     78.000%  complete
+        6      960.000000      950.000000           -           -  INCOMPLETE: corruption
+        7      770.000000      760.000000     98.701%     76.000%  complete
+        8      750.000000        0.000000      0.000%      0.000%  complete
+        9      700.000000      690.000000           -           -  open: the journal ends in this cycle
+
+    CORRUPTION at byte 28: skipped 5 damaged bytes
+    counter reset at byte 789: fell from 93.736 s to 0.104 s
+    CORRUPTION at byte 1293: skipped 5 damaged bytes
+    Read 81 intact records. The journal is corrupt.
+    Baseline: cycle 2, 1000.000000 mAh.
+    End of life (80%): cycle 5. Last at or above it: cycle 3.
+    """
+  expect_life(journal, 3, report)
+}
+
+test "a tie for the baseline, and an end that isn't confirmed" with scenarios {
+  journal = journal_of_runs([
+    run(0, 5000, 0),
+    run(1, 0, 3000),
+    run(2, 10_000, 9600),
+    run(3, 10_000, 9600),
+    run(4, 6400, 6370),
+    run(5, 10_000, 9500),
+    run(6, 10_600, 10_560),
+    run(7, 7700, 7600),
+    run(8, 7600, 7500),
+    run(9, 7500, 7400),
+  ])
+  report = """
+    cycle        in (mAh)       out (mAh)  efficiency   retention  status
+        0      500.000000        0.000000      0.000%      0.000%  complete
+        1        0.000000      300.000000           -     31.250%  complete
+        2     1000.000000      960.000000     96.000%    100.000%  complete
+        3     1000.000000      960.000000     96.000%    100.000%  complete
+        4      640.000000      637.000000     99.531%     66.354%  complete
+        5     1000.000000      950.000000     95.000%     98.958%  complete
+        6     1060.000000     1056.000000     99.623%    110.000%  complete
+        7      770.000000      760.000000     98.701%     79.167%  complete
+        8      760.000000      750.000000     98.684%     78.125%  complete
+        9      750.000000      740.000000           -           -  open: the journal ends in this cycle
+
+    Read 90 intact records. No damage or resets found.
+    Baseline: cycle 2, 960.000000 mAh.
+    End of life (80%): not confirmed. Below it since cycle 7.
+    """
+  expect_life(journal, 0, report)
+}
+
+test "--end-at takes only a whole number from 1 to 99" with scenarios {
+  with_tool(() => {
+    write_file("journal", journal_of_runs([run(1, 100, 100), run(2, 100, 50), run(3, 0, 0)]))
+    expect run_command("life journal --end-at 1").stdout
+      .ends_with("End of life (1%): not reached by cycle 2.\n")
+    expect run_command("life journal --end-at 99").stdout
+      .ends_with("End of life (99%): not confirmed. Below it since cycle 2.\n")
+    for value in ["0", "100", "-1", "79.5", "80%", "1e1", "-x", "99999999999999999999", ""] {
+      result = run_command("life journal --end-at {value}")
+      expect result.exit_code == 2 and result.stdout == ""
+      expect result.stderr.starts_with("cellj: --end-at")
+    }
   })
 }

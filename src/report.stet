@@ -10,7 +10,7 @@ import ./record { Milliseconds }
 const charge_per_nanoamp_hour = 2 * 3600
 
 // The whole report: a line for each cycle and for each finding, in order, and then the summary. The
-// cell's life, if it's given, adds two columns and the lines at the end.
+// cell's life, if it's given, adds two columns and two lines at the end.
 pub spec fn report_of(inspection: Inspection, life: Life?) -> [u8] {
   table_of(inspection.totals.cycles, life)
     + list_of(inspection.findings)
@@ -155,12 +155,23 @@ fn describe(finding: Finding) -> Text {
 // The lines that follow the findings.
 fn ending(inspection: Inspection, life: Life?) -> Text {
   known = life else return summary(inspection)
-  "{summary(inspection)}\n{baseline_line(known)}"
+  "{summary(inspection)}\n{baseline_line(known)}\n{end_line(known)}"
 }
 
 fn baseline_line(life: Life) -> Text {
   baseline = life.baseline else return "Baseline: none."
   "Baseline: cycle {baseline.number}, {milliamp_hours(baseline.charge_out)} mAh."
+}
+
+fn end_line(life: Life) -> Text {
+  outcome = match life.end {
+    :ended(first_low, last_good) => "cycle {first_low}. Last at or above it: cycle {last_good}."
+    :not_confirmed(low_since) => "not confirmed. Below it since cycle {low_since}."
+    :not_reached(last_complete) => "not reached by cycle {last_complete}."
+    :unknown => "unknown."
+  }
+
+  "End of life ({life.end_at}%): {outcome}"
 }
 
 fn summary(inspection: Inspection) -> Text {
