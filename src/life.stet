@@ -26,9 +26,23 @@ pub type Life {
   pub readonly end: EndOfLife,
 }
 
-pub fn life_of(cycles: [Cycle], end_at: Threshold) -> Life {
+// Why the cycle that was chosen by its number can't be the baseline.
+pub table BadBaseline | message: LogLine {
+  no_row              | "no row has that cycle number"
+  several_rows        | "more than one row has that cycle number"
+  not_complete        | "that cycle isn't complete"
+  no_charge           | "that cycle gave out no charge"
+}
+
+// `chosen` is the baseline's cycle number, if the user gave one.
+pub fn life_of(cycles: [Cycle], chosen: u32?, end_at: Threshold) -> Life fails BadBaseline {
   complete = complete_cycles(cycles)
-  at = settled_baseline(complete) else return Life { baseline: none, end_at, end: :unknown }
+  baseline = match chosen {
+    some(number) => some(chosen_baseline(cycles, complete, number))
+    none => settled_baseline(complete)
+  }
+
+  at = baseline else return Life { baseline: none, end_at, end: :unknown }
   Life { baseline: complete[at], end_at, end: end_of_life(complete, at, end_at) }
 }
 
@@ -42,6 +56,16 @@ fn complete_cycles(cycles: [Cycle]) -> List<Cycle> {
   }
 
   complete
+}
+
+// Finds the cycle with this number among the complete ones.
+fn chosen_baseline(cycles: [Cycle], complete: [Cycle], number: u32) -> Size fails BadBaseline {
+  row_count = cycles.count(cycle => cycle.number == number)
+  if row_count == 0 { fail BadBaseline.no_row }
+  if row_count > 1 { fail BadBaseline.several_rows }
+  at = complete.find_where(cycle => cycle.number == number) else fail BadBaseline.not_complete
+  if complete[at].charge_out == 0 { fail BadBaseline.no_charge }
+  at
 }
 
 // Of the first five that gave out any charge, finds the one that gave most, or the earliest such.

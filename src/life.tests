@@ -4,7 +4,7 @@ fn giving(charges: [Charge]) -> List<Cycle> {
     + [Cycle { number: u32(charges.size + 1), charge_out: 5000 }]
 }
 
-fn baseline_number(cycles: [Cycle]) -> u32? { life_of(cycles, 80).baseline?.number }
+fn baseline_number(cycles: [Cycle]) -> u32? { life_of(cycles, none, 80).baseline?.number }
 
 test "the baseline is the best of the first five, and the earliest on a tie" {
   expect baseline_number(giving([1, 2, 3, 4, 5, 6])) == 5
@@ -29,7 +29,7 @@ test "a percentage is rounded to thousandths, with halves up" {
   expect percentage(i128(Int.max_value()) * 1000, 1) == i128(Int.max_value()) * 100_000_000
 }
 
-fn end_of(cycles: [Cycle]) -> EndOfLife { life_of(cycles, 80).end }
+fn end_of(cycles: [Cycle]) -> EndOfLife { life_of(cycles, none, 80).end }
 
 test "life ends at the first of three low cycles, and a recovery doesn't undo it" {
   expect end_of(giving([100, 79, 0, 79])) == :ended(2, 1)
@@ -57,4 +57,12 @@ test "an incomplete cycle neither counts nor breaks a streak" {
 
 test "a cycle is low even if its retention is printed as 80.000%" {
   expect end_of(giving([1_000_000_000, 799_999_999])) == :not_confirmed(2)
+}
+
+test "a chosen baseline is judged from its row on, whatever the numbers" {
+  var cycles = giving([100, 100, 100, 100, 100, 50, 39, 40, 39])
+  cycles[6].number = 1
+  cycles[8].number = 2
+  life = life_of(cycles, 6, 80)
+  expect life.baseline == cycles[5] and life.end == :not_confirmed(2)
 }

@@ -2,7 +2,7 @@
 import cli
 import io
 import ./inspection { Verdict, inspect }
-import ./life { Threshold, life_of }
+import ./life { BadBaseline, Threshold, life_of }
 import ./record { Milliseconds }
 import ./report { print_report, report_of }
 import ./rules { is_clean, is_undamaged }
@@ -21,7 +21,8 @@ data InspectOptions {
 
 data LifeOptions {
   max_gap: GapSeconds = default_max_gap,  // any longer without a reading is a time gap
-  end_at: Threshold = 80,                 // life ends when retention stays below this
+  baseline: u32?,  // the cycle to compare with, in place of the best of the first five
+  end_at: Threshold = 80,  // life ends when retention stays below this
 }
 
 type GapSeconds = Int where 1 <= it <= 1_000_000
@@ -34,7 +35,11 @@ data SampleOptions {
 
 Command is cli.Cli
 InspectOptions is cli.Cli { max_gap as "--max-gap SECONDS" }
-LifeOptions is cli.Cli { max_gap as "--max-gap SECONDS", end_at as "--end-at PERCENT" }
+
+LifeOptions is cli.Cli {
+  max_gap as "--max-gap SECONDS", baseline as "--baseline CYCLE", end_at as "--end-at PERCENT"
+}
+
 SampleOptions is cli.Cli
 
 const error_code: u8 = 2
@@ -73,7 +78,7 @@ fn run_inspect(journal: Path, max_gap: Milliseconds) -> u8 {
 
 fn run_life(journal: Path, options: LifeOptions) -> u8 {
   inspection = inspect(journal, options.max_gap * 1000)
-  life = life_of(inspection.totals.cycles, options.end_at)
+  life = life_of(inspection.totals.cycles, options.baseline, options.end_at)
   print_report(inspection, life)
   exit_code(inspection.verdict())
 }
@@ -120,6 +125,9 @@ fn main() -> u8 {
       :sample(kind, options) => run_sample(kind, options.cycles)
     }
   } catch e {
-    io.report(error_code, "cellj: {e}")
+    match e {
+      BadBaseline(problem) => io.report(error_code, "cellj: --baseline: {problem.message}")
+      else => io.report(error_code, "cellj: {e}")
+    }
   }
 }

@@ -729,3 +729,77 @@ test "--end-at takes only a whole number from 1 to 99" with scenarios {
     }
   })
 }
+
+test "every option at once" with scenarios {
+  journal = journal_of_runs([
+    run(1, 10_000, 5000),
+    run(2, 10_000, 6000),
+    run(3, 10_000, 7000),
+    run(4, 10_000, 8000, [:rest(200_000)]),
+    run(5, 7300, 7199),
+    run(6, 7200, 7100),
+    run(7, 7100, 7000),
+    run(8, 7000, 1000),
+  ])
+  report = """
+    cycle        in (mAh)       out (mAh)  efficiency   retention  status
+        1     1000.000000      500.000000     50.000%     62.500%  complete
+        2     1000.000000      600.000000     60.000%     75.000%  complete
+        3     1000.000000      700.000000     70.000%     87.500%  complete
+        4     1000.000000      800.000000     80.000%    100.000%  complete
+        5      730.000000      719.900000     98.616%     89.988%  complete
+        6      720.000000      710.000000     98.611%     88.750%  complete
+        7      710.000000      700.000000     98.592%     87.500%  complete
+        8      700.000000      100.000000           -           -  open: the journal ends in this cycle
+
+    Read 72 intact records. No damage or resets found.
+    Baseline: cycle 4, 800.000000 mAh.
+    End of life (90%): cycle 5. Last at or above it: cycle 4.
+    """
+  expect_life(journal, 0, report, "--max-gap 300 --baseline 4 --end-at 90")
+}
+
+fn expect_bad_baseline(journal: [u8], number: Int, message: Str) {
+  with_tool(() => {
+    write_file("journal", journal)
+    expect run_command("life journal --baseline {number}")
+      == CommandResult { exit_code: 2, stderr: "cellj: --baseline: {message}\n" }
+  })
+}
+
+test "--baseline refuses a number that two rows have" with scenarios {
+  journal = journal_of_runs([
+    run(1, 10_000, 10_000),
+    run(2, 10_000, 9900),
+    run(3, 10_000, 9800),
+    run(1, 10_000, 9700, [:reset(0)]),
+    run(2, 10_000, 9600),
+    run(3, 10_000, 9500),
+  ])
+
+  // Both rows of cycle 2 are complete, one of cycle 1 is, and neither of cycle 3.
+  expect_bad_baseline(journal, each(1, 2, 3), "more than one row has that cycle number")
+}
+
+test "--baseline says why a cycle can't be used, even in a corrupt journal" with scenarios {
+  journal = journal_of_runs([run(0, 100, 0), run(1, 100, 0, [:noise]), run(2, 100, 100)])
+  (number, message) = each(
+    (0, "that cycle gave out no charge"),
+    (1, "that cycle isn't complete"),
+    (2, "that cycle isn't complete"),
+    (3, "no row has that cycle number"),
+  )
+  expect_bad_baseline(journal, number, message)
+}
+
+test "--baseline takes only a cycle number" with scenarios {
+  with_tool(() => {
+    write_file("journal", journal_of_runs([run(0, 100, 100), run(1, 100, 100)]))
+    expect run_command("life journal --baseline 0").exit_code == 0
+    for value in ["-1", "4294967296", "0.0", "first", ""] {
+      result = run_command("life journal --baseline {value}")
+      expect result.exit_code == 2 and result.stdout == ""
+      expect result.stderr.starts_with("cellj: --baseline")
+    }
+  })
+}
