@@ -26,6 +26,13 @@ pub data Cycle {
   losses: List<Loss> = [],
 }
 
+pub type Status = complete | incomplete | open
+
+// Nothing in a journal shows that its last cycle finished, so that one is never called complete.
+pub fn Cycle.status(self, is_last: Bool) -> Status {
+  if not @losses.is_empty() { :incomplete } else if is_last { :open } else { :complete }
+}
+
 pub type Totals {
   pub readonly max_gap: Milliseconds,  // Any longer without a reading is a time gap.
   pub readonly cycles: List<Cycle> = [],

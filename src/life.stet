@@ -46,13 +46,10 @@ pub fn life_of(cycles: [Cycle], chosen: u32?, end_at: Threshold) -> Life fails B
   Life { baseline: complete[at], end_at, end: end_of_life(complete, at, end_at) }
 }
 
-// The last cycle is open at best, since a journal doesn't say whether it finished.
-fn is_complete(cycle: Cycle, is_last: Bool) -> Bool { cycle.losses.is_empty() and not is_last }
-
 fn complete_cycles(cycles: [Cycle]) -> List<Cycle> {
   var complete = List<Cycle>()
   for row, cycle in cycles {
-    if is_complete(cycle, is_last: row == cycles.size - 1) { complete.push(cycle) }
+    if cycle.status(is_last: row == cycles.size - 1) is :complete { complete.push(cycle) }
   }
 
   complete
@@ -101,12 +98,12 @@ fn end_of_life(complete: [Cycle], baseline: Size, end_at: Threshold) -> EndOfLif
 }
 
 pub fn efficiency(cycle: Cycle, is_last: Bool) -> Percentage? {
-  if not is_complete(cycle, is_last) or cycle.charge_in == 0 { return none }
+  if cycle.status(is_last) is not :complete or cycle.charge_in == 0 { return none }
   percentage(cycle.charge_out, cycle.charge_in)
 }
 
 pub fn Life.retention(self, cycle: Cycle, is_last: Bool) -> Percentage? {
-  if not is_complete(cycle, is_last) { return none }
+  if cycle.status(is_last) is not :complete { return none }
   baseline = try @baseline
   percentage(cycle.charge_out, baseline.charge_out)
 }

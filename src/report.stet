@@ -109,18 +109,17 @@ pub proof fn a_row_shows_its_cycle(cycle: Cycle, is_last: Bool) {
       + "  {status(cycle, is_last)}"
 }
 
-// Nothing in a journal shows that its last cycle finished, so that one is never called complete.
 fn status(cycle: Cycle, is_last: Bool) -> Text {
   // A cycle with a loss is never called complete or open.
   claim result.starts_with("INCOMPLETE: ") == (cycle.losses.size > 0)
   claim (result == "complete") == (cycle.losses.size == 0 and not is_last)
   claim result.starts_with("open") == (cycle.losses.size == 0 and is_last)
 
-  if not cycle.losses.is_empty() {
-    return "INCOMPLETE: {cycle.losses.map(loss => loss.description).join(", ")}"
+  match cycle.status(is_last) {
+    :complete => "complete"
+    :incomplete => "INCOMPLETE: {cycle.losses.map(loss => loss.description).join(", ")}"
+    :open => "open: the journal ends in this cycle"
   }
-
-  if is_last { "open: the journal ends in this cycle" } else { "complete" }
 }
 
 fn milliamp_hours(charge: Charge) -> Text {
