@@ -1,6 +1,7 @@
 // The command line of cellj, which inspects a battery tester's journal.
 import cli
 import io
+import ./csv_report { ClosedPipe, print_csv }
 import ./inspection { Verdict, inspect }
 import ./life { BadBaseline, Threshold, life_of }
 import ./record { Milliseconds }
@@ -23,6 +24,7 @@ data LifeOptions {
   max_gap: GapSeconds = default_max_gap,  // any longer without a reading is a time gap
   baseline: u32?,  // the cycle to compare with, in place of the best of the first five
   end_at: Threshold = 80,  // life ends when retention stays below this
+  csv: Bool,  // print the rows as CSV, and the rest to standard error
 }
 
 type GapSeconds = Int where 1 <= it <= 1_000_000
@@ -43,6 +45,7 @@ LifeOptions is cli.Cli {
 SampleOptions is cli.Cli
 
 const error_code: u8 = 2
+const closed_pipe_code: u8 = 141
 
 table exit_code(verdict: Verdict) -> u8 {
   :clean       => 0
@@ -79,7 +82,7 @@ fn run_inspect(journal: Path, max_gap: Milliseconds) -> u8 {
 fn run_life(journal: Path, options: LifeOptions) -> u8 {
   inspection = inspect(journal, options.max_gap * 1000)
   life = life_of(inspection.totals.cycles, options.baseline, options.end_at)
-  print_report(inspection, life)
+  if options.csv { print_csv(inspection, life) } else { print_report(inspection, life) }
   exit_code(inspection.verdict())
 }
 
@@ -127,6 +130,7 @@ fn main() -> u8 {
   } catch e {
     match e {
       BadBaseline(problem) => io.report(error_code, "cellj: --baseline: {problem.message}")
+      ClosedPipe(_) => closed_pipe_code
       else => io.report(error_code, "cellj: {e}")
     }
   }

@@ -605,7 +605,7 @@ test "the life of an empty journal" with scenarios {
 
 test "life has the same errors as inspect" with scenarios {
   with_tool(() => {
-    expect run_command("life x") == run_command("inspect x")
+    expect run_command("life x {each("", "--csv")}") == run_command("inspect x")
     write_file("journal", "")
     result = run_command("life journal --max-gap {each("0", "1000001", "1.5")}")
     expect result.exit_code == 2 and result.stdout == ""
@@ -762,7 +762,7 @@ test "every option at once" with scenarios {
 fn expect_bad_baseline(journal: [u8], number: Int, message: Str) {
   with_tool(() => {
     write_file("journal", journal)
-    expect run_command("life journal --baseline {number}")
+    expect run_command("life journal --baseline {number} {each("", "--csv")}")
       == CommandResult { exit_code: 2, stderr: "cellj: --baseline: {message}\n" }
   })
 }
@@ -801,5 +801,61 @@ test "--baseline takes only a cycle number" with scenarios {
       expect result.exit_code == 2 and result.stdout == ""
       expect result.stderr.starts_with("cellj: --baseline")
     }
+  })
+}
+
+fn expect_csv(journal: [u8], exit_code: Int, rows: Str, rest: Str) {
+  with_tool(() => {
+    write_file("journal", journal)
+    expect run_command("life journal --csv")
+      == CommandResult { exit_code, stdout: "{rows}\n", stderr: "{rest}\n" }
+  })
+}
+
+test "--csv prints only the rows, and the rest goes to standard error" with scenarios {
+  journal = journal_of_runs([
+    run(1, 10_000, 9980),
+    run(2, 0, 9000),
+    run(3, 10_000, 4500, [:noise, :reset(0)]),
+    run(4, 9900, 9850),
+    run(5, 9800, 2000),
+  ])
+  rows = """
+    cycle,in_mah,out_mah,efficiency_percent,retention_percent,status,reasons
+    1,1000.000000,998.000000,99.800,100.000,complete,
+    2,0.000000,900.000000,,90.180,complete,
+    3,1000.000000,450.000000,,,incomplete,corruption; counter reset
+    4,990.000000,985.000000,99.495,98.697,complete,
+    5,980.000000,200.000000,,,open,
+    """
+  rest = """
+    CORRUPTION at byte 532: skipped 5 damaged bytes
+    counter reset at byte 537: fell from 28.980 s to 0.000 s
+    Read 45 intact records. The journal is corrupt.
+    Baseline: cycle 1, 998.000000 mAh.
+    End of life (80%): not reached by cycle 4.
+    """
+  expect_csv(journal, 3, rows, rest)
+}
+
+test "--csv prints its heading even with no cycles" with scenarios {
+  heading = "cycle,in_mah,out_mah,efficiency_percent,retention_percent,status,reasons"
+  rest = """
+    Read 0 intact records. No damage or resets found.
+    Baseline: none.
+    End of life (80%): unknown.
+    """
+  expect_csv([], 0, heading, rest)
+}
+
+test "--csv loses no finding, however many there are" with scenarios {
+  gap_count = each(999, 1000, 1001, 2500)
+  journal = charging(1, List.filled_by(gap_count + 1, n => Milliseconds(n * 200_000)))
+  with_tool(() => {
+    write_file("journal", journal)
+    rest = run_command("inspect journal").stdout.cut_text("\n\n").1 else panic("no table")
+    expect rest.count("time gap at") == gap_count
+    expect run_command("life journal --csv").stderr
+      == "{rest}Baseline: none.\nEnd of life (80%): unknown.\n"
   })
 }

@@ -62,7 +62,7 @@ fn print_findings(findings: [Finding]) fails io.Error {
   io.with_stdout(add => for finding in findings { add("{describe(finding)}\n") })
 }
 
-fn print_line(text: Str) fails io.Error {
+pub fn print_line(text: Str) fails io.Error {
   claim if succeeds { io.printed() == line(text) }
 
   io.with_stdout(add => add("{text}\n"))
@@ -117,12 +117,16 @@ fn status(cycle: Cycle, is_last: Bool) -> Text {
 
   match cycle.status(is_last) {
     :complete => "complete"
-    :incomplete => "INCOMPLETE: {cycle.losses.map(loss => loss.description).join(", ")}"
+    :incomplete => "INCOMPLETE: {reasons(cycle, ", ")}"
     :open => "open: the journal ends in this cycle"
   }
 }
 
-fn milliamp_hours(charge: Charge) -> Text {
+pub fn reasons(cycle: Cycle, separator: Str) -> Text {
+  cycle.losses.map(loss => loss.description).join(separator)
+}
+
+pub fn milliamp_hours(charge: Charge) -> Text {
   // It's rounded to the nearest millionth. One mAh is 3,600,000,000 microamp-milliseconds.
   spec millionths = (charge * 1_000_000 + 3_600_000_000) / (2 * 3_600_000_000)
   claim result
@@ -132,13 +136,13 @@ fn milliamp_hours(charge: Charge) -> Text {
   "{nanoamp_hours / 1_000_000}.{Int(nanoamp_hours % 1_000_000).zero_pad(6)}"
 }
 
-fn percent(thousandths: Percentage) -> Text {
+pub fn percent(thousandths: Percentage) -> Text {
   "{thousandths / 1000}.{Int(thousandths % 1000).zero_pad(3)}"
 }
 
 fn seconds(time: Milliseconds) -> Text { "{time / 1000}.{(time % 1000).zero_pad(3)} s" }
 
-fn describe(finding: Finding) -> Text {
+pub fn describe(finding: Finding) -> Text {
   match finding {
     :corruption(Span { offset, size }) =>
       "CORRUPTION at byte {offset}: skipped {size.with_noun("damaged byte", "damaged bytes")}"
@@ -152,7 +156,7 @@ fn describe(finding: Finding) -> Text {
 }
 
 // The lines that follow the findings.
-fn ending(inspection: Inspection, life: Life?) -> Text {
+pub fn ending(inspection: Inspection, life: Life?) -> Text {
   known = life else return summary(inspection)
   "{summary(inspection)}\n{baseline_line(known)}\n{end_line(known)}"
 }

@@ -63,6 +63,9 @@ expect_exit 2 "$PROGRAM" sample clean --cycles 0
 # A report that can't be written is an error, whatever the journal holds.
 if [ -w /dev/full ]; then
   expect_exit 2 sh -c '"$PROGRAM" inspect journal > /dev/full'
+  expect_exit 2 sh -c '"$PROGRAM" life journal > /dev/full'
+  expect_exit 2 sh -c '"$PROGRAM" life journal --csv > /dev/full'
+  expect_exit 2 sh -c '"$PROGRAM" life journal --csv 2> /dev/full'
 fi
 
 # A reader that stops early, as head does, ends the program quietly, and never with a verdict.
@@ -70,3 +73,12 @@ fi
 { "$PROGRAM" inspect journal 2> err || echo $? > code; } | head -n 1 > out
 test "$(cat code)" = 141
 test ! -s err
+
+# So does one that stops reading the rows of --csv, or its findings.
+{ "$PROGRAM" life journal --csv 2> err || echo $? > rows_code; } | head -n 1 > out
+test "$(cat rows_code)" = 141
+test ! -s err
+"$PROGRAM" sample clean --cycles 30 > journal
+{ "$PROGRAM" life journal --csv --max-gap 1 2>&1 > rows || echo $? > findings_code; } |
+  head -n 1 > out
+test "$(cat findings_code)" = 141
