@@ -1,3 +1,5 @@
+import ./cycles { Loss }
+
 // Cycles that are numbered from 1 and gave out these charges, and then an open one.
 fn giving(charges: [Charge]) -> List<Cycle> {
   List.filled_by(charges.size, at => Cycle { number: u32(at + 1), charge_out: charges[at] })
@@ -66,3 +68,67 @@ test "a chosen baseline is judged from its row on, whatever the numbers" {
   life = life_of(cycles, 6, 80)
   expect life.baseline == cycles[5] and life.end == :not_confirmed(2)
 }
+
+// Few values, so that ties, repeated numbers and retentions of exactly the threshold are common.
+type SmallNumber = u32 where it <= 12
+type SmallCharge = Int where 0 <= it <= 5
+type Fifths = Int where 1 <= it <= 4
+
+data Row {
+  number: SmallNumber,
+  charge_out: SmallCharge,
+  luck: Fifths,  // The unluckiest rows are incomplete.
+}
+
+// The model works on the report's rows, as someone with a spreadsheet would.
+test "matches a simple model" (rows: List<Row>, chosen: SmallNumber?, fifths: Fifths) {
+  end_at = Threshold(fifths * 20)
+  cycles = rows.map(row => {
+    losses: List<Loss> = if row.luck == 1 { [:time_gap] } else { [] }
+    Cycle { number: row.number, charge_out: row.charge_out, losses }
+  })
+
+  choice = chosen.map(number => u32(number))
+  complete = range_of(rows.size - 1).filter(at => cycles[at].losses.is_empty())
+  var candidates = complete.filter(at => rows[at].charge_out > 0)
+  if chosen is some(number) {
+    candidates = range_of(rows.size).filter(at => rows[at].number == number)
+    if candidates.size != 1
+        or not complete.has(candidates[0])
+        or rows[candidates[0]].charge_out == 0 {
+      expect life_of(cycles, choice, end_at) fails BadBaseline(_)
+      return
+    }
+  }
+
+  life = life_of(cycles, choice, end_at)
+  ranked = candidates.first_items(5).sorted_by(at => (-rows[at].charge_out, at))
+  baseline = ranked.first() else {
+    expect life.baseline is none and life.end == :unknown
+    return
+  }
+
+  // A letter for the baseline and each judged cycle: L if it's low.
+  shown = complete.filter(at => at >= baseline)
+  letters = shown
+    .map(at => if rows[at].charge_out * 100 / rows[baseline].charge_out < end_at {
+      "L"
+    } else {
+      "."
+    })
+    .join("")
+  numbers = shown.map(at => u32(rows[at].number))
+  expected: EndOfLife = if letters.find_bytes("LLL") is some(at) {
+    :ended(numbers[at], numbers[at - 1])
+  } else if letters.ends_with("LL") {
+    :not_confirmed(numbers[numbers.size - 2])
+  } else if letters.ends_with("L") {
+    :not_confirmed(numbers[numbers.size - 1])
+  } else {
+    :not_reached(numbers[numbers.size - 1])
+  }
+
+  expect life.baseline == cycles[baseline] and life.end == expected
+}
+
+fn range_of(size: Int) -> List<Int> { List.filled_by(max(size, 0), at => at) }

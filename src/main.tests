@@ -859,3 +859,66 @@ test "--csv loses no finding, however many there are" with scenarios {
       == "{rest}Baseline: none.\nEnd of life (80%): unknown.\n"
   })
 }
+
+type ShortTime = Int where 0 <= it <= 9
+data Step { skip: ShortTime, charging: ShortTime, draining: ShortTime, mishap: Mishap? }
+
+// Rebuilds a row of inspect's table from a line of --csv.
+fn row_from_csv(line: Str) -> Text {
+  [cycle, charge_in, charge_out, efficiency, retention, status, reasons] = line.split(',')
+      .list() else {
+    panic("a line has seven fields")
+  }
+
+  expect (status == "incomplete") == (reasons != "")
+  expect status == "complete" or (efficiency == "" and retention == "")
+  words: Text = match status {
+    "incomplete" => "INCOMPLETE: {reasons.replace(";", ",")}"
+    "open" => "open: the journal ends in this cycle"
+    else => status
+  }
+
+  "{cycle.pad_start(5)}  {charge_in.pad_start(14)}  {charge_out.pad_start(14)}  {words}"
+}
+
+test "both forms of life agree with inspect" (steps: List<Step>, lost_bytes: u8) with scenarios {
+  var runs = List<Run>(), number: u32 = 0
+  for step in steps.first_items(12) {
+    number += if step.skip == 9 { 2 } else { 1 }
+    mishaps: List<Mishap> = match step.mishap {
+      some(:reset(_)) => [:reset(0)]
+      some(:rest(time)) => [:rest(time % 4000)]
+      some(:noise) => [:noise]
+      none => []
+    }
+
+    runs.push(run(number, step.charging, step.draining, mishaps))
+  }
+
+  journal = journal_of_runs(runs)
+  with_tool(() => {
+    write_file("journal", journal[..max(journal.size - lost_bytes, 0)])
+    inspected = run_command("inspect journal --max-gap 2")
+    lines = inspected.stdout.lines()
+    table_size = lines.find("") else 0
+
+    // The table has two more columns, in the 24 characters before the status.
+    life = run_command("life journal --max-gap 2")
+    life_lines = life.stdout.lines()
+    expect life.exit_code == inspected.exit_code and life_lines.size == lines.size + 2
+    for at, line in lines {
+      shown = life_lines[at]
+      expect line == if at < table_size { "{shown[..39]}{shown[63..]}" } else { shown }
+    }
+
+    csv = run_command("life journal --max-gap 2 --csv")
+    expect csv.exit_code == inspected.exit_code
+    rows = csv.stdout.lines()[1..].map(line => row_from_csv(line))
+    if table_size == 0 {
+      expect rows.is_empty() and csv.stderr == life.stdout
+    } else {
+      expect rows.join("\n") == lines[1..table_size].join("\n")
+      expect csv.stderr.lines() == life_lines[table_size + 1..]
+    }
+  })
+}
