@@ -3,7 +3,7 @@ import io
 import ./cycles { Cycle }
 import ./inspection { Finding, Inspection }
 import ./life { Life, Percentage, efficiency }
-import ./report { describe, ending, milliamp_hours, percent, print_line, reasons }
+import ./report { describe, ending, line, list_of, milliamp_hours, percent, print_line, reasons }
 
 const heading = "cycle,in_mah,out_mah,efficiency_percent,retention_percent,status,reasons"
 
@@ -13,7 +13,30 @@ const findings_per_write = 1000
 // Standard error's reader stopped early. For standard output, the runtime ends the program itself.
 pub data ClosedPipe {}
 
+// The heading, and a line for each cycle.
+pub spec fn csv_of(cycles: [Cycle], life: Life) -> [u8] {
+  last = cycles.last() else return line(heading)
+  line(heading)
+    + rows_of(cycles[..cycles.size - 1], life)
+    + line(csv_row(last, is_last: true, life))
+}
+
+spec fn rows_of(cycles: [Cycle], life: Life) -> [u8] {
+  cycles.flat_map(cycle => "{csv_row(cycle, is_last: false, life)}\n".bytes)
+}
+
+// All that follows the table in the other form of the report.
+pub spec fn rest_of(inspection: Inspection, life: Life) -> [u8] {
+  list_of(inspection.findings) + line(ending(inspection, life))
+}
+
+// All that a function has written to standard error, apart from the log.
+pub spec fn written_to_stderr() -> [u8] { Stderr.write.calls.flat_map(call => call.args.bytes) }
+
 pub fn print_csv(inspection: Inspection, life: Life) fails io.Error | ClosedPipe {
+  claim if succeeds { io.printed() == csv_of(inspection.totals.cycles, life) }
+  claim if succeeds { written_to_stderr() == rest_of(inspection, life) }
+
   cycles = inspection.totals.cycles
   print_line(heading)
   if cycles.last() is some(last) {
@@ -26,19 +49,33 @@ pub fn print_csv(inspection: Inspection, life: Life) fails io.Error | ClosedPipe
 }
 
 fn print_earlier_cycles(cycles: [Cycle], life: Life) fails io.Error {
+  claim if succeeds { io.printed() == rows_of(cycles, life) }
+
   io.with_stdout(add => for cycle in cycles { add("{csv_row(cycle, is_last: false, life)}\n") })
 }
 
 fn write_findings(findings: [Finding]) fails io.Error | ClosedPipe {
-  for batch in findings.chunks(findings_per_write) {
-    var text = ""
-    for finding in batch { text.add("{describe(finding)}\n") }
-    write_stderr(text)
+  claim if succeeds { written_to_stderr() == list_of(findings) }
+
+  var pending = ""
+  for at, finding in findings {
+    invariant written_to_stderr() + pending.bytes == list_of(findings[..at])
+
+    pending.add("{describe(finding)}\n")
+    if (at + 1) % findings_per_write == 0 {
+      write_stderr(pending)
+      pending.clear()
+    }
   }
+
+  write_stderr(pending)
 }
 
 // This is part of the report, so unlike io.print_error it doesn't ignore a failure.
 fn write_stderr(bytes: [u8]) fails io.Error | ClosedPipe {
+  claim written_to_stderr() == bytes
+  claim succeeds == (Stderr.write returned :done)
+
   match Stderr.write(bytes) {
     :done => {}
     :failed(:closed) => fail ClosedPipe {}
@@ -55,4 +92,22 @@ fn csv_row(cycle: Cycle, is_last: Bool, life: Life) -> Text {
 
 fn field(percentage: Percentage?) -> Text {
   if percentage is some(known) { percent(known) } else { "" }
+}
+
+// Each field shows what its heading says, and its numbers are the table's.
+pub proof fn a_line_shows_its_cycle(cycle: Cycle, is_last: Bool, life: Life) {
+  spec start = "{cycle.number},{milliamp_hours(cycle.charge_in)},{milliamp_hours(cycle.charge_out)}"
+  spec fade = "{field(efficiency(cycle, is_last))},{field(life.retention(cycle, is_last))}"
+  claim csv_row(cycle, is_last, life)
+    == if cycle.losses.size > 0 {
+      "{start},,,incomplete,{reasons(cycle, "; ")}"
+    } else if is_last {
+      "{start},,,open,"
+    } else {
+      "{start},{fade},complete,"
+    }
+}
+
+pub proof fn a_field_shows_its_percentage(percentage: Percentage) {
+  claim field(percentage) == percent(percentage) and field(none) == ""
 }

@@ -1,7 +1,7 @@
 // The command line of cellj, which inspects a battery tester's journal.
 import cli
 import io
-import ./csv_report { ClosedPipe, print_csv }
+import ./csv_report { ClosedPipe, csv_of, print_csv, rest_of, written_to_stderr }
 import ./inspection { Verdict, inspect }
 import ./life { BadBaseline, Threshold, life_of }
 import ./record { Milliseconds }
@@ -80,6 +80,38 @@ fn run_inspect(journal: Path, max_gap: Milliseconds) -> u8 {
 }
 
 fn run_life(journal: Path, options: LifeOptions) -> u8 {
+  claim never uses files except [files.read]
+  spec max_gap = options.max_gap * 1000
+
+  // No report is printed unless it has all been read, and there's no objection to the baseline.
+  claim if inspect failed or life_of failed {
+    fails and io.printed() == "".bytes and Stderr.write never called
+  }
+
+  // Then it prints what inspect finds in that journal, with the life of those same cycles.
+  claim if succeeds {
+    any inspect(path, limit) returned inspection {
+      path == journal and limit == max_gap and any life_of(cycles, chosen, end_at) returned life {
+        cycles == inspection.totals.cycles
+          and chosen == options.baseline
+          and end_at == options.end_at
+          and if options.csv {
+            io.printed() == csv_of(cycles, life)
+              and written_to_stderr() == rest_of(inspection, life)
+          } else {
+            io.printed() == report_of(inspection, life)
+          }
+      }
+    }
+  }
+
+  // The exit code is inspect's, however the cell fared.
+  claim every contents: List<u8> {
+    if succeeds and io.holds(journal.display(), contents) {
+      result == if is_clean(contents, max_gap) { 0 } else if is_undamaged(contents) { 1 } else { 3 }
+    }
+  }
+
   inspection = inspect(journal, options.max_gap * 1000)
   life = life_of(inspection.totals.cycles, options.baseline, options.end_at)
   if options.csv { print_csv(inspection, life) } else { print_report(inspection, life) }
@@ -107,6 +139,9 @@ fn main() -> u8 {
     run_life never called and run_sample never called and cli.report never called
   }
 
+  claim run_life.calls.size <= 1
+  claim if run_life called { run_sample never called and cli.report never called }
+
   // The journal that's inspected is the one that was named, with the limit that was given.
   claim cli.read<Command>(_, _, _, _, _) called
   claim after cli.read<Command>(_, _, _, _, _) returned :inspect(_, _) { run_inspect called }
@@ -116,9 +151,20 @@ fn main() -> u8 {
     }
   }
 
+  claim after cli.read<Command>(_, _, _, _, _) returned :life(_, _) { run_life called }
+  claim before run_life(path, given) {
+    any cli.read<Command>(_, _, _, _, _) returned asked {
+      asked is :life(file, options) and path == file.path() and given == options
+    }
+  }
+
   // An inspection's exit code is passed on, and its failure is never taken for a verdict.
   claim every run_inspect(_, _) returned code { result == code }
   claim if run_inspect failed { result == 2 }
+  claim every run_life(_, _) returned code { result == code }
+  claim every run_life(_, _) failed problem {
+    result == if problem is ClosedPipe(_) { 141 } else { 2 }
+  }
 
   command = cli.read<Command>("cellj") catch e { return cli.report(e) }
   {

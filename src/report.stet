@@ -29,11 +29,11 @@ spec fn rows_of(cycles: [Cycle], life: Life?) -> [u8] {
   cycles.flat_map(cycle => "{cycle_row(cycle, is_last: false, life)}\n".bytes)
 }
 
-spec fn list_of(findings: [Finding]) -> [u8] {
+pub spec fn list_of(findings: [Finding]) -> [u8] {
   findings.flat_map(finding => "{describe(finding)}\n".bytes)
 }
 
-spec fn line(text: Str) -> [u8] { text.bytes + ['\n'] }
+pub spec fn line(text: Str) -> [u8] { text.bytes + ['\n'] }
 
 pub fn print_report(inspection: Inspection, life: Life?) fails io.Error {
   claim if succeeds { io.printed() == report_of(inspection, life) }
@@ -101,11 +101,20 @@ fn percent_cell(percentage: Percentage?) -> Text {
 
 // Each column shows what its heading says. As a claim of cycle_row, this would swamp the proof of
 // print_report.
-pub proof fn a_row_shows_its_cycle(cycle: Cycle, is_last: Bool) {
+pub proof fn a_row_shows_its_cycle(cycle: Cycle, is_last: Bool, life: Life) {
   claim cycle_row(cycle, is_last, none)
     == "{cycle.number}".pad_start(5)
       + "  {milliamp_hours(cycle.charge_in).pad_start(14)}"
       + "  {milliamp_hours(cycle.charge_out).pad_start(14)}"
+      + "  {status(cycle, is_last)}"
+
+  // The life report's row is the same, with two more columns before the status.
+  claim cycle_row(cycle, is_last, life)
+    == "{cycle.number}".pad_start(5)
+      + "  {milliamp_hours(cycle.charge_in).pad_start(14)}"
+      + "  {milliamp_hours(cycle.charge_out).pad_start(14)}"
+      + "  {percent_cell(efficiency(cycle, is_last)).pad_start(10)}"
+      + "  {percent_cell(life.retention(cycle, is_last)).pad_start(10)}"
       + "  {status(cycle, is_last)}"
 }
 
@@ -137,6 +146,8 @@ pub fn milliamp_hours(charge: Charge) -> Text {
 }
 
 pub fn percent(thousandths: Percentage) -> Text {
+  claim result == signed_decimal(thousandths / 1000) + ['.'] + zero_padded(thousandths % 1000, 3)
+
   "{thousandths / 1000}.{Int(thousandths % 1000).zero_pad(3)}"
 }
 
@@ -186,6 +197,20 @@ fn summary(inspection: Inspection) -> Text {
   }
 
   "Read {inspection.record_count.with_noun("intact record", "intact records")}. {verdict}"
+}
+
+pub proof fn a_cell_shows_its_percentage(percentage: Percentage) {
+  claim percent_cell(percentage) == percent(percentage) + "%" and percent_cell(none) == "-"
+}
+
+pub proof fn an_unfinished_cycle_shows_no_percentage(cycle: Cycle, is_last: Bool, life: Life) {
+  require cycle.losses.size > 0 or is_last
+  claim fade_of(cycle, is_last, life) == "         -           -  "
+}
+
+pub proof fn both_reports_have_the_summary(inspection: Inspection, life: Life) {
+  claim ending(inspection, none) == summary(inspection)
+  claim ending(inspection, life) == "{summary(inspection)}\n{baseline_line(life)}\n{end_line(life)}"
 }
 
 pub proof fn damage_is_called_by_its_name(finding: Finding) {
