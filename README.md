@@ -1,6 +1,6 @@
 # cellj
 
-Reads a battery tester's binary journal, and shows how much charge went in and came out during each cycle. It recovers from a half-written last record, reports corruption, and counts no charge across a restart of the tester or a gap in its readings.
+Reads a battery tester's binary journal, and shows how much charge went in and came out during each cycle. It recovers from a half-written last record, reports corruption, and counts no charge across a restart of the tester or a gap in its readings. It also shows how the cell fades, and when its life ended.
 
     stet build -o tmp/cellj
     tmp/cellj sample restart --cycles 3 > tmp/run.ccj
@@ -27,7 +27,7 @@ The kinds of sample are `clean`, `torn`, `corrupt` and `restart`.
 |-|-|
 | 0 | The journal is clean |
 | 1 | The run was interrupted: a torn tail, a counter reset, a time gap or a jump in the cycle number |
-| 2 | A wrong command line, a file that can't be read, or output that can't be written |
+| 2 | A wrong command line, a `--baseline` that can't be used, a file that can't be read, or output that can't be written |
 | 3 | The journal is corrupt. The records on both sides of the damage are still used |
 | 141 | The output went to a pipe that was closed early, as by `head` |
 
@@ -43,6 +43,39 @@ A gap is a break, like a reset: no charge is calculated across it, and the cycle
 Where one place has several troubles, corruption comes first, then a counter reset or a time gap, and then a jump in the cycle number.
 
 If your lab logs at another rate, `inspect FILE --max-gap SECONDS` replaces the 120 with a whole number from 1 to 1000000. **A loss of records that leaves no more than this limit between two readings can't be seen, and charge is calculated across it.** The same goes for a restart that leaves the counter no lower than it was, and within the limit.
+
+## The cell's life
+`cellj life tmp/run.ccj` reads a journal as `inspect` does, with the same `--max-gap`, errors and exit codes. Its report has two more columns and two more lines:
+
+    cycle        in (mAh)       out (mAh)  efficiency   retention  status
+        1     2000.000000     1997.500000     99.875%    100.000%  complete
+        2     1995.000000     1540.000000           -           -  INCOMPLETE: counter reset
+        3     1990.000000     1987.500000           -           -  open: the journal ends in this cycle
+
+    counter reset at byte 82656: fell from 29510.000 s to 0.000 s
+    Read 4,875 intact records. The run was interrupted, but no corruption was found.
+    Baseline: cycle 1, 1997.500000 mAh.
+    End of life (80%): not reached by cycle 1.
+
+**Efficiency** is a cycle's charge out over its charge in, and **retention** is its charge out over the baseline's. Both are rounded to three decimals, with halves up, and may exceed 100%. An INCOMPLETE or open cycle shows `-` for both. Efficiency is also `-` if nothing went in, and retention if there's no baseline. Every ratio and comparison uses the exact totals, so a cycle that shows 80.000% can still be just below 80%.
+
+The **baseline** is the one that gave most of the first five complete cycles that gave out any charge, and the earliest on a tie. `--baseline CYCLE` picks it by number instead. Exactly one row must have that number, and it must be complete and have given out some charge. Otherwise there's no report, and a message says which of those failed.
+
+Only complete cycles after the baseline's row are judged, in the journal's order. One is low if its retention is below 80%, or below `--end-at PERCENT`, a whole number from 1 to 99. **Life ends** at the first of three low cycles in a row. INCOMPLETE cycles among them neither count nor break the streak, and a later recovery doesn't undo it.
+
+| After `End of life (80%):` | Meaning |
+|-|-|
+| `cycle 7. Last at or above it: cycle 4.` | Life ended at cycle 7, and 4 is the nearest complete cycle before it |
+| `not confirmed. Below it since cycle 7.` | It hasn't ended, but the last one or two judged cycles are low |
+| `not reached by cycle 9.` | Neither of those, and 9 is the last complete cycle |
+| `unknown.` | There's no baseline |
+
+For plotting, `life FILE --csv` prints only a heading and the rows. The findings, the summary and the last two lines go to standard error. A cycle's reasons are separated by semicolons.
+
+    cycle,in_mah,out_mah,efficiency_percent,retention_percent,status,reasons
+    1,2000.000000,1997.500000,99.875,100.000,complete,
+    2,1995.000000,1540.000000,,,incomplete,counter reset
+    3,1990.000000,1987.500000,,,open,
 
 ## The journal
 A journal is a series of 28-byte records, with no header and no end-of-run mark. Numbers are little-endian.
@@ -71,21 +104,25 @@ For any journal that doesn't change while it's read, and any `--max-gap`:
 - **Totals.** Each cycle's charge in and charge out are exactly the sums described above. Charge is counted only between two intact records that are next to each other in the file, with no reset, time gap or jump between them.
 - **Marks.** The cycles on both sides of a break get every reason for it, and keep them. No cycle gets any other.
 - **The report.** It has a line for each cycle and each finding, and nothing else is printed with it. A cycle's line has its number, and its totals to the nearest millionth of a mAh. A marked cycle is always printed as INCOMPLETE, and never as complete or open. An unmarked one is open if it's the last, and otherwise complete.
+- **Percentages.** Efficiency and retention are the ratios of the exact totals, rounded as above, and are left out in just the cases above. An INCOMPLETE or open cycle never shows one, in the table or the CSV.
+- **The baseline and the end of life** are exactly the ones described above, for any `--baseline` and `--end-at`. An INCOMPLETE or open cycle is never the baseline, and changing its totals changes neither. `--baseline` is refused exactly when its cycle can't be used, and then no report is printed and the exit code is 2. The words that give these results are only tested.
+- **`life` agrees with `inspect`.** In both forms it has the same rows, totals, statuses, findings and summary, and the same exit code for the verdict.
 
 Whatever happens to the file:
 - The program only reads files. Its limits also enforce that at run time.
 - If the journal can't be opened, or any read of it fails, no report is printed and the exit code is 2. Nothing else makes the reading fail.
 
-src/rules.stet defines what an inspection has to find. The proofs are about runs that finish, and the report and the verdict's exit code also need output that can be written. They take Stet's library as given, including its CRC-32, its reader and its parsing of the command line.
+src/rules.stet defines what an inspection has to find, and src/life_rules.stet what `life` has to. The proofs are about runs that finish, and the report and the verdict's exit code also need output that can be written. They take Stet's library as given, including its CRC-32, its reader and its parsing of the command line.
 
 ## What's only tested
 - That a journal that grows is read up to the size that it had when it was opened, that one that shrinks is an error that says so, and that a pause in a pipe isn't the end.
 - The rest of the report's text: the heading, the reasons after INCOMPLETE, the lines for resets, time gaps and jumps, and the numbers in the findings and the summary.
-- That `--max-gap` is 120 unless it's given, and which values it takes.
+- The text of `life`'s headings, of its last two lines and the numbers in them, of the reasons in the CSV, and of the messages about `--baseline`.
+- That `--max-gap` is 120 and `--end-at` is 80 unless they're given, and which values the options take.
 - The exit codes for a wrong command line, for output that can't be written and for a closed pipe.
 - That the checksum is zlib's, against bytes from an independent encoder.
 - The samples.
 
-The totals are also tested against a simple model, and whole journals under random damage and the loss of whole records.
+The totals, the baseline and the end of life are also tested against simple models, and whole journals under random damage and the loss of whole records.
 
-Overflow of a total is checked at run time, and would take a journal of petabytes. Damage to several bytes of a record can get past its checksum about once in four billion times, and the proofs then count that record as intact. Damage that leaves just what an interrupted write could have left counts as a torn tail.
+Overflow of a total, or of a ratio or comparison of totals, is checked at run time, and would take a journal of petabytes. Damage to several bytes of a record can get past its checksum about once in four billion times, and the proofs then count that record as intact. Damage that leaves just what an interrupted write could have left counts as a torn tail.
