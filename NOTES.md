@@ -1,7 +1,7 @@
 # Notes
 
 ## Open questions
-None.
+- Should `--output` be able to replace the journal that's being read? The ticket replaces REPORT "whatever it's called and whatever it holds", but that would destroy the journal, against rule 1. For now rule 1 wins, and the command exits with 2. Any other file is replaced, even another journal.
 
 ## Rules that must always hold
 1. Inspecting a journal never changes it.
@@ -13,6 +13,8 @@ None.
 7. A cycle that has a time gap in it or beside it is always incomplete, every gap is listed, and such a journal is never called clean.
 8. An INCOMPLETE or open cycle never gets a percentage or becomes the baseline, and its totals never affect the end of life.
 9. `life`, in either form, never disagrees with `inspect` about totals, statuses or findings.
+10. A saved report is exactly what the same command would have printed.
+11. REPORT holds either what it held before or the whole new report, and never a part of one.
 
 ## Other rules
 - A last record that fails its checksum is corruption, and not a torn tail, even if it's also too short.
@@ -25,7 +27,11 @@ None.
 - If reading fails partway, no totals are printed.
 - A journal that's still growing is read up to the size that it had when it was opened. One that gets shorter before it has all been read is a read error, which names the file and says "it got shorter while it was being read". It's called busy only if it really is, or if it's back to its full size, or can't be measured, just after the read that failed.
 - Voltage is covered by the checksum, but isn't reported.
-- The report goes wherever the shell sends it, even onto the journal itself, as with `inspect FILE >> FILE`.
+- A printed report goes wherever the shell sends it, even onto the journal itself, as with `inspect FILE >> FILE`.
+- `--output` refuses the journal under any of its names, including a symbolic or a hard link. It can't tell which file a pipe was filled from, as in `cat FILE | cellj inspect /dev/stdin --output FILE`.
+- A REPORT that can't be replaced in one step, such as a pipe, a terminal or a file in a read-only folder, can't be saved. /dev/null is accepted.
+- A REPORT that's replaced keeps its permissions, and one that the user may not write is refused. If it's a symbolic link, the file that it leads to is saved, and the link stays.
+- With `--csv`, REPORT is saved before the rest goes to standard error. So if the save fails there's only its message, and if standard error fails the new REPORT stays.
 - Charge that's too little to show in the table still counts as some, for a percentage and for the baseline.
 - A percentage that's too long for its column is printed in full, and pushes the rest of its row along.
 - With no cycles, `life` prints no table, as `inspect` doesn't, but still prints its two lines.
