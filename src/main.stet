@@ -5,9 +5,10 @@ import ./csv_report { ClosedPipe, csv_of, print_csv, rest_of, written_to_stderr 
 import ./inspection { Verdict, inspect }
 import ./life { BadBaseline, Threshold, life_of }
 import ./record { Milliseconds }
-import ./report { print_report, report_of }
+import ./report { print_report, report_of, report_text }
 import ./rules { is_clean, is_undamaged }
 import ./sample { CycleCount, Kind, write_sample }
+import ./saving { save_report }
 
 // Totals the charge of each cycle in a battery tester's journal.
 // Exits with 0 if it's clean, 1 if the run was interrupted, 2 on an error and 3 if it's corrupt.
@@ -18,6 +19,7 @@ type Command =
 
 data InspectOptions {
   max_gap: GapSeconds = default_max_gap,  // any longer without a reading is a time gap
+  output: cli.File?,                      // save the report in this file, in place of printing it
 }
 
 data LifeOptions {
@@ -36,7 +38,7 @@ data SampleOptions {
 }
 
 Command is cli.Cli
-InspectOptions is cli.Cli { max_gap as "--max-gap SECONDS" }
+InspectOptions is cli.Cli { max_gap as "--max-gap SECONDS", output as "--output REPORT" }
 
 LifeOptions is cli.Cli {
   max_gap as "--max-gap SECONDS", baseline as "--baseline CYCLE", end_at as "--end-at PERCENT"
@@ -53,15 +55,15 @@ table exit_code(verdict: Verdict) -> u8 {
   :corrupt     => 3
 }
 
-fn run_inspect(journal: Path, max_gap: Milliseconds) -> u8 {
-  claim never uses files except [files.read]
+fn run_inspect(journal: Path, max_gap: Milliseconds, output: Path?) -> u8 {
+  claim never uses files except [files.read, save_report]
 
   // Nothing is printed until it has all been read, so a read error can't pass for the journal's
   // end.
   claim if inspect failed { fails and io.printed() == "".bytes }
 
   // Then it prints that journal's report, and nothing else.
-  claim if succeeds {
+  claim if succeeds and output is none {
     any inspect(path, limit) returned inspection {
       path == journal and limit == max_gap and io.printed() == report_of(inspection, none)
     }
@@ -75,7 +77,12 @@ fn run_inspect(journal: Path, max_gap: Milliseconds) -> u8 {
   }
 
   inspection = inspect(journal, max_gap)
-  print_report(inspection, life: none)
+  if output is some(file) {
+    save_report(report_text(inspection, life: none), file, journal)
+  } else {
+    print_report(inspection, life: none)
+  }
+
   exit_code(inspection.verdict())
 }
 
@@ -118,7 +125,7 @@ fn run_life(journal: Path, options: LifeOptions) -> u8 {
   exit_code(inspection.verdict())
 }
 
-// Samples go to standard output, so that the program needs no permission to write a file.
+// Samples go to standard output, so that the program never writes a journal itself.
 fn run_sample(kind: Kind, cycle_count: CycleCount) -> u8 {
   if Terminal.is_terminal(:output) {
     return io.report(error_code, "cellj: a journal is binary, so send it to a file with > FILE")
@@ -129,8 +136,8 @@ fn run_sample(kind: Kind, cycle_count: CycleCount) -> u8 {
 }
 
 fn main() -> u8 {
-  // No command writes, renames or removes any file.
-  claim never uses files except [files.read]
+  // No command writes, renames or removes any file, except to save a report.
+  claim never uses files except [files.read, save_report]
 
   // Nothing is added to a report, or printed in place of one.
   claim never uses Stdout except [run_inspect, run_life, run_sample, cli.read, cli.report]
@@ -145,7 +152,7 @@ fn main() -> u8 {
   // The journal that's inspected is the one that was named, with the limit that was given.
   claim cli.read<Command>(_, _, _, _, _) called
   claim after cli.read<Command>(_, _, _, _, _) returned :inspect(_, _) { run_inspect called }
-  claim before run_inspect(path, max_gap) {
+  claim before run_inspect(path, max_gap, _) {
     any cli.read<Command>(_, _, _, _, _) returned asked {
       asked is :inspect(file, options) and path == file.path() and max_gap == options.max_gap * 1000
     }
@@ -159,7 +166,7 @@ fn main() -> u8 {
   }
 
   // An inspection's exit code is passed on, and its failure is never taken for a verdict.
-  claim every run_inspect(_, _) returned code { result == code }
+  claim every run_inspect(_, _, _) returned code { result == code }
   claim if run_inspect failed { result == 2 }
   claim every run_life(_, _) returned code { result == code }
   claim every run_life(_, _) failed problem {
@@ -169,7 +176,9 @@ fn main() -> u8 {
   command = cli.read<Command>("cellj") catch e { return cli.report(e) }
   {
     match command {
-      :inspect(journal, options) => run_inspect(journal.path(), options.max_gap * 1000)
+      :inspect(journal, options) => {
+        run_inspect(journal.path(), options.max_gap * 1000, options.output?.path())
+      }
       :life(journal, options) => run_life(journal.path(), options)
       :sample(kind, options) => run_sample(kind, options.cycles)
     }

@@ -1,6 +1,8 @@
 // These tests run the real main on a simulated machine.
 import sim
-import server/scenarios { CommandResult, main_host, read_file_bytes, run_command, write_file }
+import server/scenarios {
+  CommandResult, main_host, read_file, read_file_bytes, run_command, write_file,
+}
 import ./record { Milliseconds, Record, encode }
 import ./sample { write_sample }
 
@@ -920,5 +922,103 @@ test "both forms of life agree with inspect" (steps: List<Step>, lost_bytes: u8)
       expect rows.join("\n") == lines[1..table_size].join("\n")
       expect csv.stderr.lines() == life_lines[table_size + 1..]
     }
+  })
+}
+
+// It's longer than the reports that replace it, so that any of it that's left would show.
+fn old_report() -> Text { "yesterday's report\n".repeat(40) }
+
+fn healthy_journal() -> List<u8> {
+  journal_of_runs([
+    Run { ..run(1, 10_000, 9900), pause: 68 },
+    Run { ..run(2, 10_000, 9800), pause: 106 },
+    run(3, 5000, 0, [:rest(25_782)]),
+  ])
+}
+
+test "--output creates or replaces a file, whatever it's called or holds" with scenarios {
+  report = """
+    cycle        in (mAh)       out (mAh)  status
+        1     1000.000000      990.000000  complete
+        2     1000.000000      980.000000  complete
+        3      500.000000        0.000000  open: the journal ends in this cycle
+
+    Read 27 intact records. No damage or resets found.
+    """
+  name = each("report.txt", "other.ccj", "reports/run.ccj")
+  with_tool(() => {
+    write_file("run.ccj", healthy_journal())
+    write_file("reports/unrelated", "")
+    match each("missing", "a report", "a copy of the journal") {
+      "a report" => write_file(name, old_report())
+      "a copy of the journal" => write_file(name, healthy_journal())
+      else => {}
+    }
+
+    expect run_command("inspect run.ccj --output {name}") == CommandResult { exit_code: 0 }
+    expect read_file(name) == "{report}\n"
+    expect read_file_bytes("run.ccj") == healthy_journal()
+  })
+}
+
+// Each command that takes --output.
+fn each_reporting_command() -> Str { "inspect" }
+
+test "with no report, --output neither creates nor changes its file" with scenarios {
+  command = each_reporting_command()
+  mistake = each("missing.ccj", "reports", "run.ccj --max-gap 0", "run.ccj --unknown")
+  with_tool(() => {
+    write_file("run.ccj", healthy_journal())
+    write_file("reports/old", old_report())
+    refusal = run_command("{command} {mistake}")
+    expect refusal.exit_code == 2
+    expect run_command("{command} {mistake} --output reports/old") == refusal
+    expect run_command("{command} {mistake} --output reports/new") == refusal
+    expect read_file("reports/old") == old_report() and read_file("reports/new") is none
+  })
+}
+
+test "--output doesn't create folders" with scenarios {
+  with_tool(() => {
+    write_file("run.ccj", healthy_journal())
+    stderr = "cellj: \"nowhere/report.txt\": no such file or folder\n"
+    expect run_command("{each_reporting_command()} run.ccj --output nowhere/report.txt")
+      == CommandResult { exit_code: 2, stderr }
+    expect not main_host().edit_disk(disk => disk.is_folder("nowhere"))
+  })
+}
+
+test "a full disk leaves the old report, and nothing beside it" with scenarios {
+  with_tool(() => {
+    write_file("run.ccj", healthy_journal())
+    write_file("report.txt", old_report())
+    room = each(0, 100)
+    before = main_host().edit_disk(disk => {
+      disk.free_bytes = room
+      copy disk.files
+    })
+
+    expect run_command("{each_reporting_command()} run.ccj --output report.txt")
+      == CommandResult { exit_code: 2, stderr: "cellj: \"report.txt\": the disk is full\n" }
+    expect main_host().edit_disk(disk => disk.files == before)
+  })
+}
+
+test "--output never replaces the journal" with scenarios {
+  name = each("cells/run.ccj", "./cells/run.ccj", "cells/../cells/run.ccj", "/here/cells/run.ccj")
+  with_tool(() => {
+    write_file("cells/run.ccj", healthy_journal())
+    stderr = "cellj: \"{name}\": it's the journal, which a report never replaces\n"
+    expect run_command("{each_reporting_command()} cells/run.ccj --output {name}")
+      == CommandResult { exit_code: 2, stderr }
+    expect read_file_bytes("cells/run.ccj") == healthy_journal()
+  })
+}
+
+test "sample doesn't take --output" with scenarios {
+  with_tool(() => {
+    result = run_command("sample clean --output run.ccj")
+    expect result.exit_code == 2 and result.stdout == "" and result.stderr.contains("--output")
+    expect read_file_bytes("run.ccj") is none
   })
 }

@@ -68,6 +68,24 @@ pub fn print_line(text: Str) fails io.Error {
   io.with_stdout(add => add("{text}\n"))
 }
 
+// The same report, to be saved. Printing doesn't use this, so as not to hold it all in memory.
+pub fn report_text(inspection: Inspection, life: Life?) -> Text {
+  var text = ""
+  cycles = inspection.totals.cycles
+  if cycles.last() is some(last) {
+    text.add("{heading(life)}\n")
+    for cycle in cycles[..cycles.size - 1] {
+      text.add("{cycle_row(cycle, is_last: false, life)}\n")
+    }
+
+    text.add("{cycle_row(last, is_last: true, life)}\n\n")
+  }
+
+  for finding in inspection.findings { text.add("{describe(finding)}\n") }
+  text.add("{ending(inspection, life)}\n")
+  text
+}
+
 fn heading(life: Life?) -> Text {
   fade = if life is none { "" } else { fade_columns("efficiency", "retention") }
   row("cycle", "in (mAh)", "out (mAh)", fade, "status")

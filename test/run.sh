@@ -82,3 +82,45 @@ test ! -s err
 { "$PROGRAM" life journal --csv --max-gap 1 2>&1 > rows || echo $? > findings_code; } |
   head -n 1 > out
 test "$(cat findings_code)" = 141
+
+# --output saves what would have been printed, and the file keeps its permissions.
+"$PROGRAM" sample restart > journal
+expect_exit 1 "$PROGRAM" inspect journal
+mv out expected
+echo old > report
+chmod 640 report
+expect_exit 1 "$PROGRAM" inspect journal --output report
+test ! -s out
+cmp report expected
+test -n "$(find report -perm 640)"
+
+# A link's file is saved, even in another folder, and the link stays.
+mkdir reports
+ln -s reports/today latest
+expect_exit 1 "$PROGRAM" inspect journal --output=latest
+test -L latest
+cmp reports/today expected
+
+# The journal is never replaced, whichever of its names is read and whichever is the output.
+cp journal before
+ln -s journal symbolic
+ln journal hard
+ln -s . folder
+for input in journal symbolic /dev/stdin; do
+  for output in journal symbolic hard folder/journal "$PWD/journal"; do
+    expect_exit 2 "$PROGRAM" inspect "$input" --output "$output" < journal
+    expect_text err "it's the journal"
+    cmp journal before
+  done
+done
+
+# What can't be replaced in one step is refused, and left as it was.
+mkfifo pipe
+for output in reports pipe /dev/stdout /dev/fd/3; do
+  expect_exit 2 "$PROGRAM" inspect symbolic --max-gap 1 --output "$output" 3<> report
+  expect_text err "$output"
+  test ! -s out
+  cmp report expected
+done
+
+expect_exit 1 "$PROGRAM" inspect journal --output /dev/null
