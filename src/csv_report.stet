@@ -33,25 +33,36 @@ pub spec fn rest_of(inspection: Inspection, life: Life) -> [u8] {
 // All that a function has written to standard error, apart from the log.
 pub spec fn written_to_stderr() -> [u8] { Stderr.write.calls.flat_map(call => call.args.bytes) }
 
-pub fn print_csv(inspection: Inspection, life: Life) fails io.Error | ClosedPipe {
-  claim if succeeds { io.printed() == csv_of(inspection.totals.cycles, life) }
-  claim if succeeds { written_to_stderr() == rest_of(inspection, life) }
+pub fn print_csv(cycles: [Cycle], life: Life) fails io.Error {
+  claim if succeeds { io.printed() == csv_of(cycles, life) }
 
-  cycles = inspection.totals.cycles
   print_line(heading)
   if cycles.last() is some(last) {
     print_earlier_cycles(cycles[..cycles.size - 1], life)
     print_line(csv_row(last, is_last: true, life))
   }
-
-  write_findings(inspection.findings)
-  write_stderr("{ending(inspection, life)}\n")
 }
 
 fn print_earlier_cycles(cycles: [Cycle], life: Life) fails io.Error {
   claim if succeeds { io.printed() == rows_of(cycles, life) }
 
   io.with_stdout(add => for cycle in cycles { add("{csv_row(cycle, is_last: false, life)}\n") })
+}
+
+// The same lines, to be saved.
+pub fn csv_text(cycles: [Cycle], life: Life) -> Text {
+  var text = "{heading}\n"
+  last = cycles.last() else return text
+  for cycle in cycles[..cycles.size - 1] { text.add("{csv_row(cycle, is_last: false, life)}\n") }
+  text.add("{csv_row(last, is_last: true, life)}\n")
+  text
+}
+
+pub fn write_rest(inspection: Inspection, life: Life) fails io.Error | ClosedPipe {
+  claim if succeeds { written_to_stderr() == rest_of(inspection, life) }
+
+  write_findings(inspection.findings)
+  write_stderr("{ending(inspection, life)}\n")
 }
 
 fn write_findings(findings: [Finding]) fails io.Error | ClosedPipe {

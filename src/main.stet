@@ -1,7 +1,9 @@
 // The command line of cellj, which inspects a battery tester's journal.
 import cli
 import io
-import ./csv_report { ClosedPipe, csv_of, print_csv, rest_of, written_to_stderr }
+import ./csv_report {
+  ClosedPipe, csv_of, csv_text, print_csv, rest_of, write_rest, written_to_stderr,
+}
 import ./inspection { Verdict, inspect }
 import ./life { BadBaseline, Threshold, life_of }
 import ./record { Milliseconds }
@@ -27,6 +29,7 @@ data LifeOptions {
   baseline: u32?,  // the cycle to compare with, in place of the best of the first five
   end_at: Threshold = 80,  // life ends when retention stays below this
   csv: Bool,  // print the rows as CSV, and the rest to standard error
+  output: cli.File?,  // save the report in this file, in place of printing it
 }
 
 type GapSeconds = Int where 1 <= it <= 1_000_000
@@ -41,7 +44,10 @@ Command is cli.Cli
 InspectOptions is cli.Cli { max_gap as "--max-gap SECONDS", output as "--output REPORT" }
 
 LifeOptions is cli.Cli {
-  max_gap as "--max-gap SECONDS", baseline as "--baseline CYCLE", end_at as "--end-at PERCENT"
+  max_gap as "--max-gap SECONDS",
+  baseline as "--baseline CYCLE",
+  end_at as "--end-at PERCENT",
+  output as "--output REPORT"
 }
 
 SampleOptions is cli.Cli
@@ -87,7 +93,7 @@ fn run_inspect(journal: Path, max_gap: Milliseconds, output: Path?) -> u8 {
 }
 
 fn run_life(journal: Path, options: LifeOptions) -> u8 {
-  claim never uses files except [files.read]
+  claim never uses files except [files.read, save_report]
   spec max_gap = options.max_gap * 1000
 
   // No report is printed unless it has all been read, and there's no objection to the baseline.
@@ -96,7 +102,7 @@ fn run_life(journal: Path, options: LifeOptions) -> u8 {
   }
 
   // Then it prints what inspect finds in that journal, with the life of those same cycles.
-  claim if succeeds {
+  claim if succeeds and options.output is none {
     any inspect(path, limit) returned inspection {
       path == journal and limit == max_gap and any life_of(cycles, chosen, end_at) returned life {
         cycles == inspection.totals.cycles
@@ -120,8 +126,18 @@ fn run_life(journal: Path, options: LifeOptions) -> u8 {
   }
 
   inspection = inspect(journal, options.max_gap * 1000)
-  life = life_of(inspection.totals.cycles, options.baseline, options.end_at)
-  if options.csv { print_csv(inspection, life) } else { print_report(inspection, life) }
+  cycles = inspection.totals.cycles
+  life = life_of(cycles, options.baseline, options.end_at)
+  if options.output is some(file) {
+    text = if options.csv { csv_text(cycles, life) } else { report_text(inspection, life) }
+    save_report(text, file.path(), journal)
+  } else if options.csv {
+    print_csv(cycles, life)
+  } else {
+    print_report(inspection, life)
+  }
+
+  if options.csv { write_rest(inspection, life) }
   exit_code(inspection.verdict())
 }
 

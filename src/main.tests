@@ -883,7 +883,7 @@ fn row_from_csv(line: Str) -> Text {
   "{cycle.pad_start(5)}  {charge_in.pad_start(14)}  {charge_out.pad_start(14)}  {words}"
 }
 
-test "both forms of life agree with inspect" (steps: List<Step>, lost_bytes: u8) with scenarios {
+fn journal_of_steps(steps: [Step], lost_bytes: u8) -> List<u8> {
   var runs = List<Run>(), number: u32 = 0
   for step in steps.first_items(12) {
     number += if step.skip == 9 { 2 } else { 1 }
@@ -898,8 +898,12 @@ test "both forms of life agree with inspect" (steps: List<Step>, lost_bytes: u8)
   }
 
   journal = journal_of_runs(runs)
+  journal[..max(journal.size - lost_bytes, 0)]
+}
+
+test "both forms of life agree with inspect" (steps: List<Step>, lost_bytes: u8) with scenarios {
   with_tool(() => {
-    write_file("journal", journal[..max(journal.size - lost_bytes, 0)])
+    write_file("journal", journal_of_steps(steps, lost_bytes))
     inspected = run_command("inspect journal --max-gap 2")
     lines = inspected.stdout.lines()
     table_size = lines.find("") else 0
@@ -961,8 +965,8 @@ test "--output creates or replaces a file, whatever it's called or holds" with s
   })
 }
 
-// Each command that takes --output.
-fn each_reporting_command() -> Str { "inspect" }
+// Each form of report that --output can save.
+fn each_reporting_command() -> Str { each("inspect", "life", "life --csv") }
 
 test "with no report, --output neither creates nor changes its file" with scenarios {
   command = each_reporting_command()
@@ -1020,5 +1024,87 @@ test "sample doesn't take --output" with scenarios {
     result = run_command("sample clean --output run.ccj")
     expect result.exit_code == 2 and result.stdout == "" and result.stderr.contains("--output")
     expect read_file_bytes("run.ccj") is none
+  })
+}
+
+// Four cycles, with this mishap in the second.
+fn troubled_journal(mishap: Mishap) -> List<u8> {
+  journal_of_runs([
+    run(1, 10_000, 10_000),
+    run(2, 10_000, 4500, [mishap]),
+    Run { ..run(3, 10_000, 9000), pause: 21_036 },
+    run(4, 2000, 0, [:rest(8)]),
+  ])
+}
+
+test "an interrupted journal's life is saved like any other" with scenarios {
+  report = """
+    cycle        in (mAh)       out (mAh)  efficiency   retention  status
+        1     1000.000000     1000.000000    100.000%    100.000%  complete
+        2     1000.000000      450.000000           -           -  INCOMPLETE: counter reset
+        3     1000.000000      900.000000     90.000%     90.000%  complete
+        4      200.000000        0.000000           -           -  open: the journal ends in this cycle
+
+    counter reset at byte 280: fell from 20.000 s to 0.000 s
+    Read 36 intact records. The run was interrupted, but no corruption was found.
+    Baseline: cycle 1, 1000.000000 mAh.
+    End of life (95%): not confirmed. Below it since cycle 3.
+    """
+  with_tool(() => {
+    write_file("run.ccj", troubled_journal(:reset(0)))
+    write_file("reports/life.txt", old_report())
+    expect run_command("life run.ccj --end-at 95 --output reports/life.txt")
+      == CommandResult { exit_code: 1 }
+    expect read_file("reports/life.txt") == "{report}\n"
+  })
+}
+
+test "--csv saves only the rows, and the rest still goes to standard error" with scenarios {
+  rows = """
+    cycle,in_mah,out_mah,efficiency_percent,retention_percent,status,reasons
+    1,1000.000000,1000.000000,100.000,100.000,complete,
+    2,1000.000000,450.000000,,,incomplete,corruption
+    3,1000.000000,900.000000,90.000,90.000,complete,
+    4,200.000000,0.000000,,,open,
+    """
+  rest = """
+    CORRUPTION at byte 280: skipped 5 damaged bytes
+    Read 36 intact records. The journal is corrupt.
+    Baseline: cycle 1, 1000.000000 mAh.
+    End of life (80%): not reached by cycle 3.
+    """
+  with_tool(() => {
+    write_file("run.ccj", troubled_journal(:noise))
+    write_file("fade.csv", old_report())
+    expect run_command("life run.ccj --csv --output fade.csv")
+      == CommandResult { exit_code: 3, stderr: "{rest}\n" }
+    expect read_file("fade.csv") == "{rows}\n"
+  })
+}
+
+test "a --baseline that can't be used leaves the old report" with scenarios {
+  with_tool(() => {
+    write_file("run.ccj", troubled_journal(:reset(0)))
+    write_file("report.txt", old_report())
+    for name in ["report.txt", "new.txt"] {
+      expect run_command("life run.ccj --baseline 2 --output {name} {each("", "--csv")}")
+        == CommandResult { exit_code: 2, stderr: "cellj: --baseline: that cycle isn't complete\n" }
+    }
+
+    expect read_file("report.txt") == old_report() and read_file("new.txt") is none
+  })
+}
+
+test "what's saved is what would be printed" (steps: List<Step>, lost_bytes: u8) with scenarios {
+  with_tool(() => {
+    write_file("journal", journal_of_steps(steps, lost_bytes))
+    for command in ["inspect", "life --end-at 50", "life --csv", "life --baseline 2"] {
+      write_file("report", old_report())
+      printed = run_command("{command} journal --max-gap 2")
+      expect run_command("{command} journal --max-gap 2 --output report")
+        == CommandResult { ..printed, stdout: "" }
+      expect read_file("report")
+        == if printed.exit_code == 2 { old_report() } else { printed.stdout }
+    }
   })
 }

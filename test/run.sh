@@ -124,3 +124,11 @@ for output in reports pipe /dev/stdout /dev/fd/3; do
 done
 
 expect_exit 1 "$PROGRAM" inspect journal --output /dev/null
+
+# The rows of --csv are saved before the rest is written, and losing that is still an error.
+if [ -w /dev/full ]; then
+  expect_exit 1 "$PROGRAM" life journal --csv
+  mv out expected
+  expect_exit 2 sh -c '"$PROGRAM" life journal --csv --output report 2> /dev/full'
+  cmp report expected
+fi
