@@ -382,14 +382,18 @@ fn inspect_journal(journal: [u8]) -> CommandResult {
   run_command("inspect journal")
 }
 
-// Inspects the journal, and calls `disturb` just before the program's file operation with this
-// number. Returns none if there were fewer operations than that.
 fn inspect_disturbed(journal: [u8], operation: Int, disturb: concurrent fn()) -> CommandResult? {
   write_file("journal", journal)
+  run_disturbed("inspect journal", operation, disturb)
+}
+
+// Runs the command, and calls `disturb` just before the program's file operation with this number.
+// Returns none if there were fewer operations than that.
+fn run_disturbed(command: Str, operation: Int, disturb: concurrent fn()) -> CommandResult? {
   (result, was_disturbed) = sim.pause_at_file_operation(
     operation,
     1m,
-    () => run_command("inspect journal"),
+    () => run_command(command),
     _ => {
       disturb()
       true
@@ -1106,5 +1110,55 @@ test "what's saved is what would be printed" (steps: List<Step>, lost_bytes: u8)
       expect read_file("report")
         == if printed.exit_code == 2 { old_report() } else { printed.stdout }
     }
+  })
+}
+
+test "a kill, a power cut or a failing disk leaves the old report or the new one" with scenarios {
+  command = each_reporting_command()
+  has_old_report = each(true, false)
+  with_tool(() => {
+    write_file("run.ccj", healthy_journal())
+    if has_old_report { write_file("report", old_report()) }
+    scenarios.check_all_or_nothing("{command} run.ccj --output report")
+  })
+}
+
+test "two runs that save to one file leave one whole report" with scenarios {
+  with_tool(() => {
+    write_file("a.ccj", healthy_journal())
+    write_file("b.ccj", troubled_journal(:noise))
+    write_file("report", old_report())
+    scenarios.check_concurrent("inspect a.ccj --output report", "life b.ccj --output report")
+  })
+}
+
+test "whichever file operation fails, the report is whole and the journal unchanged"
+    with scenarios {
+  // Its report takes more than one write.
+  journal = charging(1, List.filled_by(2500, n => Milliseconds(n * 200_000)))
+  output = each("report", "journal")
+  with_tool(() => {
+    printed = inspect_journal(journal)
+    var operation = 1
+    loop {
+      write_file("report", old_report())
+      result = run_disturbed(
+        "inspect journal --output {output}",
+        operation,
+        () => main_host().edit_disk(disk => disk.failing_calls = [0]),
+      ) else break
+
+      expect read_file_bytes("journal") == journal and result.stdout == ""
+      if result.exit_code == 2 {
+        expect ["journal", output].any(name => result.stderr.starts_with("cellj: \"{name}\": "))
+        expect read_file("report") == old_report() or read_file("report") == printed.stdout
+      } else {
+        expect result == CommandResult { exit_code: 1 } and read_file("report") == printed.stdout
+      }
+
+      operation += 1
+    }
+
+    expect operation > first_read + 3  // So it went on past the reads.
   })
 }
