@@ -51,6 +51,8 @@ fn print_earlier_cycles(cycles: [Cycle], life: Life) fails io.Error {
 
 // The same lines, to be saved.
 pub fn csv_text(cycles: [Cycle], life: Life) -> Text {
+  claim result.bytes == csv_of(cycles, life)
+
   var text = "{heading}\n"
   last = cycles.last() else return text
   for cycle in cycles[..cycles.size - 1] { text.add("{csv_row(cycle, is_last: false, life)}\n") }

@@ -61,19 +61,34 @@ table exit_code(verdict: Verdict) -> u8 {
   :corrupt     => 3
 }
 
+// Whether exactly these bytes have gone where they were asked to, and nowhere else.
+spec fn is_delivered(report: [u8], output: Path?) -> Bool {
+  if output is none {
+    io.printed() == report and save_report never called
+  } else {
+    io.printed() == "".bytes and any save_report(text, _, _) returned _ { text.bytes == report }
+  }
+}
+
 fn run_inspect(journal: Path, max_gap: Milliseconds, output: Path?) -> u8 {
   claim never uses files except [files.read, save_report]
 
-  // Nothing is printed until it has all been read, so a read error can't pass for the journal's
-  // end.
-  claim if inspect failed { fails and io.printed() == "".bytes }
+  // Nothing is printed or saved until it has all been read, so a read error can't pass for the
+  // journal's end.
+  claim if inspect failed {
+    fails and io.printed() == "".bytes and save_report never called
+  }
 
-  // Then it prints that journal's report, and nothing else.
-  claim if succeeds and output is none {
+  // Then it prints or saves that journal's report, and nothing else.
+  claim if succeeds {
     any inspect(path, limit) returned inspection {
-      path == journal and limit == max_gap and io.printed() == report_of(inspection, none)
+      path == journal and limit == max_gap and is_delivered(report_of(inspection, none), output)
     }
   }
+
+  // Whatever happens, it saves no file but the one that was named, and no more than once.
+  claim save_report.calls.size <= 1
+  claim before save_report(_, file, spared) { output == some(file) and spared == journal }
 
   // The exit code follows from the file's bytes.
   claim every contents: List<u8> {
@@ -95,28 +110,33 @@ fn run_inspect(journal: Path, max_gap: Milliseconds, output: Path?) -> u8 {
 fn run_life(journal: Path, options: LifeOptions) -> u8 {
   claim never uses files except [files.read, save_report]
   spec max_gap = options.max_gap * 1000
+  spec output = options.output?.path()
 
-  // No report is printed unless it has all been read, and there's no objection to the baseline.
+  // There's no report unless it has all been read, and there's no objection to the baseline.
   claim if inspect failed or life_of failed {
-    fails and io.printed() == "".bytes and Stderr.write never called
+    fails and io.printed() == "".bytes and Stderr.write never called and save_report never called
   }
 
-  // Then it prints what inspect finds in that journal, with the life of those same cycles.
-  claim if succeeds and options.output is none {
+  // Then it prints or saves what inspect finds in that journal, with the life of those same cycles.
+  claim if succeeds {
     any inspect(path, limit) returned inspection {
       path == journal and limit == max_gap and any life_of(cycles, chosen, end_at) returned life {
         cycles == inspection.totals.cycles
           and chosen == options.baseline
           and end_at == options.end_at
           and if options.csv {
-            io.printed() == csv_of(cycles, life)
+            is_delivered(csv_of(cycles, life), output)
               and written_to_stderr() == rest_of(inspection, life)
           } else {
-            io.printed() == report_of(inspection, life)
+            is_delivered(report_of(inspection, life), output)
           }
       }
     }
   }
+
+  // Whatever happens, it saves no file but the one that was named, and no more than once.
+  claim save_report.calls.size <= 1
+  claim before save_report(_, file, spared) { output == some(file) and spared == journal }
 
   // The exit code is inspect's, however the cell fared.
   claim every contents: List<u8> {
@@ -154,6 +174,7 @@ fn run_sample(kind: Kind, cycle_count: CycleCount) -> u8 {
 fn main() -> u8 {
   // No command writes, renames or removes any file, except to save a report.
   claim never uses files except [files.read, save_report]
+  claim never uses save_report except [run_inspect, run_life]
 
   // Nothing is added to a report, or printed in place of one.
   claim never uses Stdout except [run_inspect, run_life, run_sample, cli.read, cli.report]
@@ -165,12 +186,15 @@ fn main() -> u8 {
   claim run_life.calls.size <= 1
   claim if run_life called { run_sample never called and cli.report never called }
 
-  // The journal that's inspected is the one that was named, with the limit that was given.
+  // The journal that's inspected is the one that was named, with the options that were given.
   claim cli.read<Command>(_, _, _, _, _) called
   claim after cli.read<Command>(_, _, _, _, _) returned :inspect(_, _) { run_inspect called }
-  claim before run_inspect(path, max_gap, _) {
+  claim before run_inspect(path, max_gap, output) {
     any cli.read<Command>(_, _, _, _, _) returned asked {
-      asked is :inspect(file, options) and path == file.path() and max_gap == options.max_gap * 1000
+      asked is :inspect(file, options)
+        and path == file.path()
+        and max_gap == options.max_gap * 1000
+        and output == options.output?.path()
     }
   }
 

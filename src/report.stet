@@ -70,19 +70,21 @@ pub fn print_line(text: Str) fails io.Error {
 
 // The same report, to be saved. Printing doesn't use this, so as not to hold it all in memory.
 pub fn report_text(inspection: Inspection, life: Life?) -> Text {
-  var text = ""
-  cycles = inspection.totals.cycles
-  if cycles.last() is some(last) {
-    text.add("{heading(life)}\n")
-    for cycle in cycles[..cycles.size - 1] {
-      text.add("{cycle_row(cycle, is_last: false, life)}\n")
-    }
+  claim result.bytes == report_of(inspection, life)
 
-    text.add("{cycle_row(last, is_last: true, life)}\n\n")
-  }
-
+  var text = table_text(inspection.totals.cycles, life)
   for finding in inspection.findings { text.add("{describe(finding)}\n") }
   text.add("{ending(inspection, life)}\n")
+  text
+}
+
+fn table_text(cycles: [Cycle], life: Life?) -> Text {
+  claim result.bytes == table_of(cycles, life)
+
+  last = cycles.last() else return ""
+  var text = "{heading(life)}\n"
+  for cycle in cycles[..cycles.size - 1] { text.add("{cycle_row(cycle, is_last: false, life)}\n") }
+  text.add("{cycle_row(last, is_last: true, life)}\n\n")
   text
 }
 

@@ -10,6 +10,17 @@ pub IsJournal is Shown {
 
 // Whatever stops it, `output` holds either what it did before or all of `text`.
 pub fn save_report(text: Str, output: Path, journal: Path) fails io.Error | IsJournal {
+  // The only change is one save of `output`, once that's known not to be the journal.
+  claim never uses files except [files.read, io.save_with]
+  claim io.save_with.calls.size <= 1
+  claim before io.save_with(path, _, _) {
+    path == output and last io.is_same_file(output, journal) returned false
+  }
+
+  // No failure is hidden, and any file but the journal is tried.
+  claim succeeds == (io.save_with returned _)
+  claim after io.is_same_file(_, _) returned false { io.save_with called }
+
   if io.is_same_file(output, journal) { fail IsJournal { path: output.display() } }
 
   // io.save and io.save_or_print would write to a name such as /dev/fd/3 in place, which could
