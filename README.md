@@ -27,7 +27,7 @@ The kinds of sample are `clean`, `torn`, `corrupt` and `restart`.
 |-|-|
 | 0 | The journal is clean |
 | 1 | The run was interrupted: a torn tail, a counter reset, a time gap or a jump in the cycle number |
-| 2 | A wrong command line, a `--baseline` that can't be used, a file that can't be read, or output that can't be written |
+| 2 | A wrong command line, a `--baseline` that can't be used, a file that can't be read, or output that can't be written or saved |
 | 3 | The journal is corrupt. The records on both sides of the damage are still used |
 | 141 | The output went to a pipe that was closed early, as by `head` |
 
@@ -77,6 +77,17 @@ For plotting, `life FILE --csv` prints only a heading and the rows. The findings
     2,1995.000000,1540.000000,,,incomplete,counter reset
     3,1990.000000,1987.500000,,,open,
 
+## Saving a report
+`inspect` and `life` take `--output REPORT`, which saves all that would have gone to standard output in that file. The exit code is the same, and with `--csv` the rest still goes to standard error.
+
+    tmp/cellj life tmp/run.ccj --csv --output tmp/fade.csv
+
+REPORT is created, or replaced without asking. Unlike the shell's `>`, this leaves it alone if there's no report. It holds either what it held before or the whole new report, even after a kill or a power cut. If it can't be saved, the exit code is 2 and a message names it. No folder is created.
+
+**The one file that's never replaced is the journal that's being read.** Naming it as REPORT, even through a link, exits with 2.
+
+The report is put together in memory, written to a hidden file beside REPORT, and then renamed. So the folder has to be writable, and have room for both reports. A run that's killed may leave the hidden file, which the next save removes.
+
 ## The journal
 A journal is a series of 28-byte records, with no header and no end-of-run mark. Numbers are little-endian.
 
@@ -105,21 +116,25 @@ For any journal that doesn't change while it's read, and any `--max-gap`:
 - **Marks.** The cycles on both sides of a break get every reason for it, and keep them. No cycle gets any other.
 - **The report.** It has a line for each cycle and each finding, and nothing else is printed with it. A cycle's line has its number, and its totals to the nearest millionth of a mAh. A marked cycle is always printed as INCOMPLETE, and never as complete or open. An unmarked one is open if it's the last, and otherwise complete.
 - **Percentages.** Efficiency and retention are the ratios of the exact totals, rounded as above, and are left out in just the cases above. An INCOMPLETE or open cycle never shows one, in the table or the CSV.
-- **The baseline and the end of life** are exactly the ones described above, for any `--baseline` and `--end-at`. An INCOMPLETE or open cycle is never the baseline, and changing its totals changes neither. `--baseline` is refused exactly when its cycle can't be used, and then no report is printed and the exit code is 2. The words that give these results are only tested.
+- **The baseline and the end of life** are exactly the ones described above, for any `--baseline` and `--end-at`. An INCOMPLETE or open cycle is never the baseline, and changing its totals changes neither. `--baseline` is refused exactly when its cycle can't be used, and then no report is printed or saved and the exit code is 2. The words that give these results are only tested.
 - **`life` agrees with `inspect`.** In both forms it has the same rows, totals, statuses, findings and summary, and the same exit code for the verdict.
+- **`--output`.** The text that's passed on to be saved is byte for byte what would have been printed, and nothing goes to standard output. The verdict's exit code is the same, and is given only if the save succeeded. With `--csv`, standard error gets the same rest. Writing that text to the file is only tested.
 
 Whatever happens to the file:
-- The program only reads files. Its limits also enforce that at run time.
-- If the journal can't be opened, or any read of it fails, no report is printed and the exit code is 2. Nothing else makes the reading fail.
+- Without `--output`, the program only reads files. With it, it saves REPORT at most once, and changes nothing else. Its limits also enforce at run time that only REPORT is written.
+- REPORT is saved only once the system has said that it isn't the same file as the journal. That's checked on every save.
+- If the journal can't be opened, or any read of it fails, no report is printed or saved and the exit code is 2. Nothing else makes the reading fail.
 
-src/rules.stet defines what an inspection has to find, and src/life_rules.stet what `life` has to. The proofs are about runs that finish, and the report and the verdict's exit code also need output that can be written. They take Stet's library as given, including its CRC-32, its reader and its parsing of the command line.
+src/rules.stet defines what an inspection has to find, and src/life_rules.stet what `life` has to. The proofs are about runs that finish, and the report and the verdict's exit code also need output that can be written. They take Stet's library as given, including its CRC-32, its reader, its saving of a file and its parsing of the command line.
 
 ## What's only tested
 - That a journal that grows is read up to the size that it had when it was opened, that one that shrinks is an error that says so, and that a pause in a pipe isn't the end.
 - The rest of the report's text: the heading, the reasons after INCOMPLETE, the lines for resets, time gaps and jumps, and the numbers in the findings and the summary.
 - The text of `life`'s headings, of its last two lines and the numbers in them, of the reasons in the CSV, and of the messages about `--baseline`.
 - That `--max-gap` is 120 and `--end-at` is 80 unless they're given, and which values the options take.
-- The exit codes for a wrong command line, for output that can't be written and for a closed pipe.
+- The exit codes for a wrong command line, for output that can't be written or saved, and for a closed pipe.
+- That REPORT ends up with exactly the report's bytes, and is the old file or the whole new one after a kill, a power cut, a failing or full disk, or a second run at the same time.
+- That a wrong command line leaves REPORT alone, that links to the journal are recognized, and the messages about a REPORT that can't be saved.
 - That the checksum is zlib's, against bytes from an independent encoder.
 - The samples.
 
