@@ -82,9 +82,9 @@ For plotting, `life FILE --csv` prints only a heading and the rows. The findings
 
     tmp/cellj life tmp/run.ccj --csv --output tmp/fade.csv
 
-REPORT is created, or replaced without asking. Unlike the shell's `>`, this leaves it alone if there's no report. It holds either what it held before or the whole new report, even after a kill or a power cut. If it can't be saved, the exit code is 2 and a message names it. No folder is created.
+REPORT is created, or replaced without asking. Unlike the shell's `>`, this leaves it alone if there's no report. It holds either what it held before or the whole new report, even after a kill or a power cut, though on a FAT or exFAT disk a power cut can lose both. If it can't be saved, the exit code is 2 and a message names it. No folder is created.
 
-**The one file that's never replaced is the journal that's being read.** Naming it as REPORT, even through a link, exits with 2.
+**The journal that's being read is refused as REPORT,** even through a link, and the exit code is 2. That check misses a journal that arrives through a pipe, or whose name or link is changed during the run. Any other journal is replaced like any other file.
 
 The report is put together in memory, written to a hidden file beside REPORT, and then renamed. So the folder has to be writable, and have room for both reports. A run that's killed may leave the hidden file, which the next save removes.
 
@@ -106,26 +106,28 @@ A **torn tail** is at most one record's worth of bytes at the very end, which be
 A journal may be inspected during a run. A record that's still being written then shows as a torn tail.
 
 ## What's proved
+The proofs say what a report holds when there is one. That you do get one, for every journal that can be read and every `--baseline` that can be used, is only tested. So is most of the report's wording, as the next section lists.
+
 For any journal that doesn't change while it's read, and any `--max-gap`:
 - **Records.** A record reads back as it was written, each field from its place above, and is refused if any one of its bytes has changed. No bytes can crash the decoder.
 - **Reading.** Every byte belongs to exactly one intact record, corrupt stretch or torn tail. A corrupt stretch hides no intact record, and no torn tail that has its whole start marker. It ends at the next of those, or at the end of the file. A torn tail is always at the very end, and is something that an interrupted write of an intact record could leave.
-- **A torn tail.** If intact records are followed by an unfinished one, they're all counted, and the tail is reported with its place and size. A torn tail that has its whole start marker is reported after any damage too.
+- **A torn tail.** If intact records are followed by an unfinished one, they're all counted, and the tail is found, with its place and size. A torn tail that has its whole start marker is found after any damage too.
 - **Findings.** Every corrupt stretch, torn tail, counter reset, time gap and jump in the cycle number is listed, in the journal's order, and nothing else is.
-- **The verdict.** It's clean exactly when the file is only intact records, with no reset, time gap or jump between them and no time gap before the first. It's corrupt exactly when the file is anything but intact records followed by at most one unfinished one. The report's last line and the exit code both give that verdict.
+- **The verdict.** A journal is clean exactly when it's only intact records, with no reset, time gap or jump between them and no time gap before the first. It's corrupt exactly when it holds anything besides intact records and one torn tail. The report's summary line and the exit code both give that verdict.
 - **Totals.** Each cycle's charge in and charge out are exactly the sums described above. Charge is counted only between two intact records that are next to each other in the file, with no reset, time gap or jump between them.
 - **Marks.** The cycles on both sides of a break get every reason for it, and keep them. No cycle gets any other.
-- **The report.** It has a line for each cycle and each finding, and nothing else is printed with it. A cycle's line has its number, and its totals to the nearest millionth of a mAh. A marked cycle is always printed as INCOMPLETE, and never as complete or open. An unmarked one is open if it's the last, and otherwise complete.
+- **The report.** It has a line for each cycle and each finding, and nothing but the report goes to standard output. A cycle's line has its number, and its totals to the nearest millionth of a mAh. A marked cycle is always printed as INCOMPLETE, and never as complete or open. An unmarked one is open if it's the last, and otherwise complete.
 - **Percentages.** Efficiency and retention are the ratios of the exact totals, rounded as above, and are left out in just the cases above. An INCOMPLETE or open cycle never shows one, in the table or the CSV.
-- **The baseline and the end of life** are exactly the ones described above, for any `--baseline` and `--end-at`. An INCOMPLETE or open cycle is never the baseline, and changing its totals changes neither. `--baseline` is refused exactly when its cycle can't be used, and then no report is printed or saved and the exit code is 2. The words that give these results are only tested.
+- **The baseline and the end of life** are exactly the ones described above, for any `--baseline` and `--end-at`. An INCOMPLETE or open cycle is never the baseline, and changing its totals changes neither. If `--baseline` names a cycle that can't be used, no report is printed or saved, and the exit code is 2. The two lines that print the baseline and the end of life are only tested, numbers and all.
 - **`life` agrees with `inspect`.** In both forms it has the same rows, totals, statuses, findings and summary, and the same exit code for the verdict.
 - **`--output`.** The text that's passed on to be saved is byte for byte what would have been printed, and nothing goes to standard output. The verdict's exit code is the same, and is given only if the save succeeded. With `--csv`, standard error gets the same rest. Writing that text to the file is only tested.
 
-Whatever happens to the file:
+Even if the journal changes or can't be read:
 - Without `--output`, the program only reads files. With it, it saves REPORT at most once, and changes nothing else. Its limits also enforce at run time that only REPORT is written.
-- REPORT is saved only once the system has said that it isn't the same file as the journal. That's checked on every save.
-- If the journal can't be opened, or any read of it fails, no report is printed or saved and the exit code is 2. Nothing else makes the reading fail.
+- Before every save, it checks that REPORT and the journal's name don't lead to the same file. That doesn't prove that the journal is safe: "Saving a report" says what the check misses.
+- If the journal can't be opened, or any read of it fails, no report is printed or saved and the exit code is 2.
 
-src/rules.stet defines what an inspection has to find, and src/life_rules.stet what `life` has to. The proofs are about runs that finish, and the report and the verdict's exit code also need output that can be written. They take Stet's library as given, including its CRC-32, its reader, its saving of a file and its parsing of the command line.
+src/rules.stet defines what an inspection has to find, and src/life_rules.stet what `life` has to. The proofs are about runs that finish. They take Stet's library as given, including its CRC-32, its reader, its saving of a file and its parsing of the command line.
 
 ## What's only tested
 - That a journal that grows is read up to the size that it had when it was opened, that one that shrinks is an error that says so, and that a pause in a pipe isn't the end.
