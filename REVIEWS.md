@@ -8,6 +8,7 @@ I found no wrong total, status, finding or end of life. There are two bugs in `-
 - A journal of 589 MB, one of 2,000,000 cycles, and 100 to 200 MB of zeros, start markers or bad checksums. Each took under a second.
 - A journal that grows, shrinks, or is removed or renamed while it's read, a named pipe, and a report given as the journal.
 - REPORT with odd and 255-byte names, through links, on another file system, locked, and the same file as a standard stream.
+- REPORT with a trailing slash, with `..` after a linked folder, as /dev/fd/3, and as the journal that is redirected to standard input. Each was saved in the right place or refused, and the journal was left alone.
 - Kills during a save, 200 runs at once on three REPORTs, a file size limit, and injected errors in reading, writing, syncing and renaming. REPORT was always the old file or the whole new one.
 - Not tried: a real power cut, or a user without permission to write, since I ran as root.
 
