@@ -798,6 +798,54 @@ test "--baseline says why a cycle can't be used, even in a corrupt journal" with
   expect_bad_baseline(journal, number, message)
 }
 
+test "a journal that begins partway through a run doesn't call its first cycle complete"
+    with scenarios {
+  journal = journal_of_runs([
+    run(3, 0, 5000),
+    run(4, 20_000, 19_900),
+    run(5, 19_900, 19_800),
+    run(6, 19_800, 19_700),
+  ])
+  report = """
+    cycle        in (mAh)       out (mAh)  efficiency   retention  status
+        3        0.000000      500.000000           -           -  INCOMPLETE: cycle number jump
+        4     2000.000000     1990.000000     99.500%    100.000%  complete
+        5     1990.000000     1980.000000     99.497%     99.497%  complete
+        6     1980.000000     1970.000000           -           -  open: the journal ends in this cycle
+
+    cycle number jump at byte 0: from 0 to 3
+    Read 36 intact records. The run was interrupted, but no corruption was found.
+    Baseline: cycle 4, 1990.000000 mAh.
+    End of life (80%): not reached by cycle 5.
+    """
+  expect_life(journal, 1, report)
+}
+
+test "a jump before the first record comes after corruption and a time gap" with scenarios {
+  readings: List<(u32, Milliseconds)> = [(2, 200_000), (2, 201_000), (3, 202_000)]
+  records = readings.flat_map(((cycle, elapsed)) => {
+    encode(Record { cycle, elapsed, microamps: 360_000_000, microvolts: 0 })
+  })
+
+  report = """
+    cycle        in (mAh)       out (mAh)  status
+        2      150.000000        0.000000  INCOMPLETE: corruption, time gap, cycle number jump
+        3       50.000000        0.000000  open: the journal ends in this cycle
+
+    CORRUPTION at byte 0: skipped 5 damaged bytes
+    time gap at byte 5: no readings from 0.000 s to 200.000 s
+    cycle number jump at byte 5: from 0 to 2
+    Read 3 intact records. The journal is corrupt.
+    """
+  expect_report(concat(["noise", records]), 3, report)
+}
+
+test "--baseline refuses the first cycle of a journal that begins after cycle 1" with scenarios {
+  journal =
+    journal_of_runs([run(2, 20_000, 19_900), run(3, 19_900, 19_800), run(4, 19_800, 19_700)])
+  expect_bad_baseline(journal, 2, "that cycle isn't complete")
+}
+
 test "--baseline takes only a cycle number" with scenarios {
   with_tool(() => {
     write_file("journal", journal_of_runs([run(0, 100, 100), run(1, 100, 100)]))
