@@ -140,6 +140,12 @@ pub fn inspect(path: Path, max_gap: Milliseconds) -> Inspection fails io.Error |
     a_time_gap_is_reported(result.parts, n, max_gap)
   }
 
+  // Every run starts at cycle 0 or 1. A journal that begins later may have only a part of its first
+  // cycle, so that's never passed off as a whole one.
+  claim if succeeds and result.totals.cycles.first() is some(first) and first.number > 1 {
+    first.losses.has(:cycle_jump) and result.verdict() != :clean
+  }
+
   file = io.open(path)
   var input = file.reader(), inspection = Inspection { totals: Totals.new(max_gap) }
   loop {

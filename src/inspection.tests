@@ -89,6 +89,19 @@ test "whichever whole records are lost, an unmarked cycle before the last has it
   }
 }
 
+// The counter starts again, so only the cycle number can show what's missing.
+test "wherever a run restarts into a new file after cycle 1, no part of a cycle is unmarked" {
+  truth = inspect_bytes(List.filled_by(18, i => reading(u32(i / 3), i * 10)).join([])).totals.cycles
+  for lost in 6..18 {
+    rest = List.filled_by(18 - lost, i => reading(u32((lost + i) / 3), i * 10))
+    inspection = inspect_bytes(rest.join([]))
+    expect inspection.verdict() == :interrupted
+    for cycle in inspection.totals.cycles {
+      if cycle.losses.is_empty() { expect cycle == truth[cycle.number] }
+    }
+  }
+}
+
 test "a journal that really is busy isn't said to have got shorter" {
   if each(false, true) {
     Disk.open.answer_next(:failed(:busy))
