@@ -15,6 +15,7 @@
 9. `life`, in either form, never disagrees with `inspect` about totals, statuses or findings.
 10. A saved report is exactly what the same command would have printed.
 11. REPORT holds either what it held before or the whole new report, and never a part of one.
+12. A journal that begins after cycle 1 is never clean, and its first cycle is INCOMPLETE.
 
 ## Other rules
 - A last record that fails its checksum is corruption, and not a torn tail, even if it's also too short.

@@ -44,6 +44,15 @@ Where one place has several troubles, corruption comes first, then a counter res
 
 If your lab logs at another rate, `inspect FILE --max-gap SECONDS` replaces the 120 with a whole number from 1 to 1000000. **A loss of records that leaves no more than this limit between two readings can't be seen, and charge is calculated across it.** The same goes for a restart that leaves the counter no lower than it was, and within the limit.
 
+## The start of a run
+Every run starts at cycle 0 or 1, so the first intact record's cycle number is compared with zero, like its counter. A number above 1, as when the tester restarted into a new file, is a jump, and that cycle is INCOMPLETE:
+
+    cycle number jump at byte 0: from 0 to 3
+
+Two more losses can't be seen, and can leave a cycle "complete" with too little charge:
+- **A restart into a new file during cycle 0 or 1.** The new file looks like the start of a run.
+- **A counter that sticks.** No time seems to pass between its records, so no charge is counted there.
+
 ## The cell's life
 `cellj life tmp/run.ccj` reads a journal as `inspect` does, with the same `--max-gap`, errors and exit codes. Its report has two more columns and two more lines:
 
@@ -113,9 +122,9 @@ For any journal that doesn't change while it's read, and any `--max-gap`:
 - **Reading.** Every byte belongs to exactly one intact record, corrupt stretch or torn tail. A corrupt stretch hides no intact record, and no torn tail that has its whole start marker. It ends at the next of those, or at the end of the file. A torn tail is always at the very end, and is something that an interrupted write of an intact record could leave.
 - **A torn tail.** If intact records are followed by an unfinished one, they're all counted, and the tail is found, with its place and size. A torn tail that has its whole start marker is found after any damage too.
 - **Findings.** Every corrupt stretch, torn tail, counter reset, time gap and jump in the cycle number is listed, in the journal's order, and nothing else is.
-- **The verdict.** A journal is clean exactly when it's only intact records, with no reset, time gap or jump between them and no time gap before the first. It's corrupt exactly when it holds anything besides intact records and one torn tail. The report's summary line and the exit code both give that verdict.
+- **The verdict.** A journal is clean exactly when it's only intact records, with no reset, time gap or jump between them and no time gap or jump before the first. It's corrupt exactly when it holds anything besides intact records and one torn tail. The report's summary line and the exit code both give that verdict.
 - **Totals.** Each cycle's charge in and charge out are exactly the sums described above. Charge is counted only between two intact records that are next to each other in the file, with no reset, time gap or jump between them.
-- **Marks.** The cycles on both sides of a break get every reason for it, and keep them. No cycle gets any other.
+- **Marks.** The cycles on both sides of a break get every reason for it, and keep them. No cycle gets any other. A journal that begins after cycle 1 is never clean, and its first cycle is marked.
 - **The report.** It has a line for each cycle and each finding, and nothing but the report goes to standard output. A cycle's line has its number, and its totals to the nearest millionth of a mAh. A marked cycle is always printed as INCOMPLETE, and never as complete or open. An unmarked one is open if it's the last, and otherwise complete.
 - **Percentages.** Efficiency and retention are the ratios of the exact totals, rounded as above, and are left out in just the cases above. An INCOMPLETE or open cycle never shows one, in the table or the CSV.
 - **The baseline and the end of life** are exactly the ones described above, for any `--baseline` and `--end-at`. An INCOMPLETE or open cycle is never the baseline, and changing its totals changes neither. If `--baseline` names a cycle that can't be used, no report is printed or saved, and the exit code is 2. The two lines that print the baseline and the end of life are only tested, numbers and all.

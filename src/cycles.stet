@@ -56,9 +56,13 @@ pub fn Totals.has_time_gap_before(self, next: Record) -> Bool {
   next.elapsed - @elapsed() > @max_gap
 }
 
+// The latest record's cycle number. Before the first record it's zero, so that a run can start at
+// cycle 0 or 1.
+pub fn Totals.cycle_number(self) -> u32 { @previous?.cycle else 0 }
+
 // The tester counts cycles up by one, so any other change means a restart or missing records.
-pub fn is_cycle_jump(earlier: Record, later: Record) -> Bool {
-  later.cycle < earlier.cycle or later.cycle - earlier.cycle > 1
+pub fn Totals.has_cycle_jump_before(self, next: Record) -> Bool {
+  next.cycle < @cycle_number() or next.cycle - @cycle_number() > 1
 }
 
 // Notes that bytes after the latest record couldn't be read. They may have belonged to its cycle or
@@ -136,12 +140,15 @@ pub fn Totals.add(edit self, record: Record) {
 
   var losses = List<Loss>()
   if @damage is some(damage) { losses.push(damage) }
+  if @previous is some(earlier) and is_counter_reset(earlier, record) {
+    losses.push(:counter_reset)
+  }
+
   if @has_time_gap_before(record) { losses.push(:time_gap) }
+  if @has_cycle_jump_before(record) { losses.push(:cycle_jump) }
 
   var interval: Milliseconds = 0  // It stays 0 across a break, so that no charge is counted.
   if @previous is some(earlier) {
-    if is_counter_reset(earlier, record) { losses.push(:counter_reset) }
-    if is_cycle_jump(earlier, record) { losses.push(:cycle_jump) }
     if losses.is_empty() { interval = record.elapsed - earlier.elapsed }
     @cycles[@cycles.size - 1].add_half(earlier.microamps, interval, losses)
   }
@@ -168,9 +175,12 @@ fn Cycle.add_half(edit self, microamps: i32, interval: Milliseconds, losses: [Lo
 }
 
 // Whether the numbers in two records, one read after the other, show this kind of loss. A run
-// starts at zero, so its first record can show a time gap too.
+// starts at zero, so its first record can show a time gap or a jump too.
 pub spec fn shows_loss(previous: Record?, later: Record, loss: Loss, max_gap: Int) -> Bool {
-  earlier = previous else return loss == :time_gap and later.elapsed > max_gap
+  earlier = previous
+    else return (loss == :time_gap and later.elapsed > max_gap)
+      or (loss == :cycle_jump and later.cycle > 1)
+
   match loss {
     :counter_reset => later.elapsed < earlier.elapsed
     :time_gap => later.elapsed > earlier.elapsed + max_gap

@@ -89,7 +89,7 @@ test "matches a simple model" (steps: List<Step>, max_gap: SmallTime) {
     })
 
     var from = step.elapsed, to = step.elapsed, is_incomplete = step.is_after_damage
-    if at == 0 and step.elapsed > max_gap { is_incomplete = true }
+    if at == 0 and (step.elapsed > max_gap or step.cycle > 1) { is_incomplete = true }
     if steps.get(at - 1) is some(earlier) {
       if is_joined(earlier, step, max_gap) { from = earlier.elapsed } else { is_incomplete = true }
     }

@@ -3,12 +3,12 @@ part proofs/inspection
 
 import io
 import system
-import ./cycles { Loss, Totals, is_counter_reset, is_cycle_jump }
+import ./cycles { Loss, Totals, is_counter_reset }
 import ./journal { GotShorter, Part, Piece, Span, covers, end_of, got_shorter, read_piece }
 import ./record { Milliseconds, Record, is_plainly_unfinished, is_unfinished, starts_intact }
 import ./rules {
   begins_with_records, carries_on, charge_of, counter_before, findings_of, has_loss, is_clean,
-  is_joined, is_undamaged, last_damage, latest_record, record_at, row_count, row_of,
+  is_joined, is_undamaged, last_damage, latest_record, record_at, row_count, row_of, starts_run,
 }
 
 pub type Finding =
@@ -113,7 +113,7 @@ pub fn inspect(path: Path, max_gap: Milliseconds) -> Inspection fails io.Error |
       if part.piece is :intact(record)
           and result.totals.cycles.get(row_of(result.parts, n)) is some(cycle)
           and cycle.losses.is_empty() {
-        ((n == 0 and record.elapsed <= max_gap) or is_joined(result.parts, n - 1, max_gap))
+        ((n == 0 and starts_run(record, max_gap)) or is_joined(result.parts, n - 1, max_gap))
           and (n == result.parts.size - 1 or is_joined(result.parts, n, max_gap))
       }
     }
@@ -144,6 +144,8 @@ pub fn inspect(path: Path, max_gap: Milliseconds) -> Inspection fails io.Error |
   // cycle, so that's never passed off as a whole one.
   claim if succeeds and result.totals.cycles.first() is some(first) and first.number > 1 {
     first.losses.has(:cycle_jump) and result.verdict() != :clean
+  } by {
+    a_late_start_is_reported(result.parts, max_gap)
   }
 
   file = io.open(path)
@@ -196,16 +198,15 @@ fn Inspection.add(edit self, piece: Piece, offset: Int, end: ProofOnly<Int>) {
 }
 
 fn note_breaks(edit findings: List<Finding>, totals: Totals, later: Record, offset: Int) {
+  if totals.previous is some(earlier) and is_counter_reset(earlier, later) {
+    findings.push(:counter_reset(offset, earlier.elapsed, later.elapsed))
+  }
+
   if totals.has_time_gap_before(later) {
     findings.push(:time_gap(offset, totals.elapsed(), later.elapsed))
   }
 
-  earlier = totals.previous else return
-  if is_counter_reset(earlier, later) {
-    findings.push(:counter_reset(offset, earlier.elapsed, later.elapsed))
-  }
-
-  if is_cycle_jump(earlier, later) {
-    findings.push(:cycle_jump(offset, earlier.cycle, later.cycle))
+  if totals.has_cycle_jump_before(later) {
+    findings.push(:cycle_jump(offset, totals.cycle_number(), later.cycle))
   }
 }

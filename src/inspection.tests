@@ -30,7 +30,8 @@ test "a torn tail marks only the last cycle" {
 test "a restart from the first cycle is a reset and a jump" {
   inspection = inspect_bytes(reading(5, 900) + reading(1, 0))
   expect inspection.verdict() == :interrupted
-  expect inspection.findings == [:counter_reset(28, 900, 0), :cycle_jump(28, 5, 1)]
+  expect inspection.findings
+    == [:cycle_jump(0, 0, 5), :counter_reset(28, 900, 0), :cycle_jump(28, 5, 1)]
 }
 
 test "a reset is still found behind corruption, which decides the verdict" {

@@ -174,10 +174,11 @@ test "a time gap comes after corruption and before a jump in the same place" wit
 test "a time gap before the first intact record is found behind corruption" with scenarios {
   report = """
     cycle        in (mAh)       out (mAh)  status
-        7        5.000000        0.000000  INCOMPLETE: corruption, time gap
+        7        5.000000        0.000000  INCOMPLETE: corruption, time gap, cycle number jump
 
     CORRUPTION at byte 0: skipped 1 damaged byte
     time gap at byte 1: no readings from 0.000 s to 120.001 s
+    cycle number jump at byte 1: from 0 to 7
     Read 2 intact records. The journal is corrupt.
     """
   expect_report(concat(["x", charging(7, [120_001, 130_001])]), 3, report)
@@ -283,10 +284,11 @@ test "several kinds of finding, and every reason for each cycle" with scenarios 
   ])
   report = """
     cycle        in (mAh)       out (mAh)  status
-        6      100.000000        0.000000  complete
+        6      100.000000        0.000000  INCOMPLETE: cycle number jump
         7        0.000000        1.001167  INCOMPLETE: corruption, counter reset, cycle number jump
         1        0.000000        0.000000  INCOMPLETE: corruption, counter reset, cycle number jump, torn tail
 
+    cycle number jump at byte 0: from 0 to 6
     CORRUPTION at byte 112: skipped 1 damaged byte
     counter reset at byte 113: fell from 606.007 s to 0.045 s
     cycle number jump at byte 113: from 7 to 1

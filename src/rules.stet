@@ -23,7 +23,7 @@ pub spec fn is_undamaged(contents: [u8]) -> Bool {
 pub spec fn is_clean(contents: [u8], max_gap: Int) -> Bool {
   contents.size % 28 == 0
     and begins_with_records(contents, contents.size / 28)
-    and (if record_at(contents, 0) is some(first) { first.elapsed <= max_gap })
+    and (if record_at(contents, 0) is some(first) { starts_run(first, max_gap) })
     and every n in 1..contents.size / 28 {
       record_at(contents, n - 1) is some(earlier)
         and record_at(contents, n) is some(later)
@@ -34,6 +34,10 @@ pub spec fn is_clean(contents: [u8], max_gap: Int) -> Bool {
 // The record in the nth slot of 28 bytes.
 pub spec fn record_at(contents: [u8], n: Int) -> Record? {
   if 0 <= n and n * 28 + 28 <= contents.size { decode(contents[n * 28..n * 28 + 28]) } else { none }
+}
+
+pub spec fn starts_run(first: Record, max_gap: Int) -> Bool {
+  first.elapsed <= max_gap and first.cycle <= 1
 }
 
 pub spec fn carries_on(earlier: Record, later: Record, max_gap: Int) -> Bool {
@@ -65,14 +69,12 @@ pub spec fn findings_at(part: Part, previous: Record?, max_gap: Int) -> [Finding
     :corrupt(span) => [:corruption(span)]
     :torn_tail(span) => [:torn_tail(span)]
     :intact(later) => {
+      reset = Finding.counter_reset(part.start, previous?.elapsed else 0, later.elapsed)
       gap = Finding.time_gap(part.start, previous?.elapsed else 0, later.elapsed)
-      gaps: [Finding] = if shows_loss(previous, later, :time_gap, max_gap) { [gap] } else { [] }
-      earlier = previous else return gaps
-      reset = Finding.counter_reset(part.start, earlier.elapsed, later.elapsed)
-      jump = Finding.cycle_jump(part.start, earlier.cycle, later.cycle)
-      (if shows_loss(earlier, later, :counter_reset, max_gap) { [reset] } else { [] })
-        + gaps
-        + (if shows_loss(earlier, later, :cycle_jump, max_gap) { [jump] } else { [] })
+      jump = Finding.cycle_jump(part.start, previous?.cycle else 0, later.cycle)
+      (if shows_loss(previous, later, :counter_reset, max_gap) { [reset] } else { [] })
+        + (if shows_loss(previous, later, :time_gap, max_gap) { [gap] } else { [] })
+        + (if shows_loss(previous, later, :cycle_jump, max_gap) { [jump] } else { [] })
     }
   }
 }

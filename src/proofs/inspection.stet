@@ -34,7 +34,7 @@ proof fn no_findings_means_no_breaks(parts: [Part], max_gap: Int) {
   claim findings_of(parts, max_gap).is_empty() == every n, part in parts {
     part.piece is :intact(later)
       and if n == 0 {
-        later.elapsed <= max_gap
+        starts_run(later, max_gap)
       } else {
         parts[n - 1].piece is :intact(earlier) and carries_on(earlier, later, max_gap)
       }
@@ -114,7 +114,7 @@ proof fn a_tear_is_in_the_torn_tail(
 proof fn a_break_is_a_loss(parts: [Part], n: Int, max_gap: Int) {
   require 0 <= n < parts.size
   claim if parts[n].piece is :intact(record)
-      and ((n == 0 and record.elapsed > max_gap)
+      and ((n == 0 and not starts_run(record, max_gap))
         or (n > 0 and not is_joined(parts, n - 1, max_gap))
         or (n < parts.size - 1 and not is_joined(parts, n, max_gap))) {
     any loss: Loss { has_loss(parts, row_of(parts, n), loss, max_gap) }
@@ -135,4 +135,19 @@ proof fn a_time_gap_is_reported(parts: [Part], n: Int, max_gap: Int) {
   }
 
   if n < parts.size - 1 { a_time_gap_is_reported(parts[..parts.size - 1], n, max_gap) }
+}
+
+// The first row is the first intact record's, which is compared with zero.
+proof fn a_late_start_is_reported(parts: [Part], max_gap: Int) {
+  claim if row_count(parts) > 0 {
+    any n, part in parts {
+      part.piece is :intact(first)
+        and row_of(parts, n) == 0
+        and if first.cycle > 1 {
+          has_loss(parts, 0, :cycle_jump, max_gap) and not findings_of(parts, max_gap).is_empty()
+        }
+    }
+  }
+
+  if parts.size > 0 { a_late_start_is_reported(parts[..parts.size - 1], max_gap) }
 }
