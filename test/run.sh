@@ -68,6 +68,20 @@ if [ -w /dev/full ]; then
   expect_exit 2 sh -c '"$PROGRAM" life journal --csv 2> /dev/full'
 fi
 
+# So is help that can't be written, with the same message, however it's asked for.
+if [ -w /dev/full ]; then
+  expect_exit 2 sh -c '"$PROGRAM" inspect journal > /dev/full'
+  mv err expected
+  for command in '' inspect life sample; do
+    for words in "$command --help" "$command -h" "help $command"; do
+      expect_exit 0 "$PROGRAM" $words
+      expect_text out "usage: cellj $command"
+      expect_exit 2 sh -c "\"\$PROGRAM\" $words > /dev/full"
+      cmp err expected
+    done
+  done
+fi
+
 # A reader that stops early, as head does, ends the program quietly, and never with a verdict.
 "$PROGRAM" sample clean --cycles 3000 > journal
 { "$PROGRAM" inspect journal 2> err || echo $? > code; } | head -n 1 > out
