@@ -171,20 +171,29 @@ fn run_sample(kind: Kind, cycle_count: CycleCount) -> u8 {
   0
 }
 
+// Prints the help that was asked for, or says what's wrong with the command line.
+fn answer_usage(stop: cli.Error) -> u8 {
+  code = cli.report(stop)
+
+  // cli.report can't tell whether the help was written. This flushes it, and fails if it was lost.
+  io.with_stdout(_ => {}) catch e { return io.report(error_code, "cellj: {e}") }
+  code
+}
+
 fn main() -> u8 {
   // No command writes, renames or removes any file, except to save a report.
   claim never uses files except [files.read, save_report]
   claim never uses save_report except [run_inspect, run_life]
 
   // Nothing is added to a report, or printed in place of one.
-  claim never uses Stdout except [run_inspect, run_life, run_sample, cli.read, cli.report]
+  claim never uses Stdout except [run_inspect, run_life, run_sample, cli.read, answer_usage]
   claim run_inspect.calls.size <= 1
   claim if run_inspect called {
-    run_life never called and run_sample never called and cli.report never called
+    run_life never called and run_sample never called and answer_usage never called
   }
 
   claim run_life.calls.size <= 1
-  claim if run_life called { run_sample never called and cli.report never called }
+  claim if run_life called { run_sample never called and answer_usage never called }
 
   // The journal that's inspected is the one that was named, with the options that were given.
   claim cli.read<Command>(_, _, _, _, _) called
@@ -213,7 +222,7 @@ fn main() -> u8 {
     result == if problem is ClosedPipe(_) { 141 } else { 2 }
   }
 
-  command = cli.read<Command>("cellj") catch e { return cli.report(e) }
+  command = cli.read<Command>("cellj", prints_help: false) catch e { return answer_usage(e) }
   {
     match command {
       :inspect(journal, options) => {
