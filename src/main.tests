@@ -4,7 +4,7 @@ import server/scenarios {
   CommandResult, main_host, read_file, read_file_bytes, run_command, write_file,
 }
 import ./record { Milliseconds, Record, encode }
-import ./sample { write_sample }
+import ./sample { Kind, write_sample }
 
 fn with_tool(scene: fn()) { scenarios.run(main, autostart: false, scene) }
 
@@ -471,6 +471,33 @@ test "a journal got shorter wherever it's cut, and whichever read finds that" wi
     stderr = "cellj: \"journal\": it got shorter while it was being read\n"
     expect inspect_disturbed(journal, operation, () => write_file("journal", journal[..kept]))
       == CommandResult { exit_code: 2, stderr }
+  })
+}
+
+fn sample_of(kind: Kind) -> List<u8> {
+  var journal = List<u8>()
+  write_sample(kind, 5, bytes => journal.extend(bytes))
+  journal
+}
+
+// Writes over the journal in place, as dd does. It waits so that the disk's clock has moved on.
+fn overwrite_journal(contents: [u8]) {
+  scenarios.wait(1s)
+  write_file("journal", contents)
+}
+
+const changed_message = "cellj: \"journal\": it changed while it was being read\n"
+
+test "a corrupt journal that's overwritten by another during the read isn't clean" with scenarios {
+  var other = sample_of(:clean)
+  other[0] = 'X'
+  command = "{each_reporting_command()} journal {each("", "--output report")}"
+  with_tool(() => {
+    write_file("journal", sample_of(:corrupt))
+    write_file("report", old_report())
+    expect run_disturbed(command, first_read + 2, () => overwrite_journal(other))
+      == CommandResult { exit_code: 2, stderr: changed_message }
+    expect read_file("report") == old_report()
   })
 }
 
