@@ -501,6 +501,34 @@ test "a corrupt journal that's overwritten by another during the read isn't clea
   })
 }
 
+// Any one byte is changed, or none, and the journal may grow too.
+test "whenever a journal is written, a report is of the bytes that it holds in the end" (
+  position: u16?,
+  grows: Bool,
+) with scenarios {
+  var original = copy long_journal()[..24_000]
+  original[100..200].fill(0)  // So that a change can fall in damage, a record or a torn tail.
+  var changed = copy original
+  at = position.map(n => Int(n) % original.size)
+  if at is some(offset) { changed[offset] ^= 1 }
+
+  with_tool(() => {
+    truth = inspect_journal(changed)
+    written = if grows { concat([changed, "more"]) } else { changed }
+    var operation = first_read
+    while inspect_disturbed(original, operation, () => overwrite_journal(written)) is some(result) {
+      // The reader takes 4 KB and then 16 KB, and then the rest.
+      bytes_read = [0, 4096, 20_480].get(operation - first_read) else original.size
+      was_read = at is some(offset) and offset < bytes_read
+      expect result
+        == if was_read { CommandResult { exit_code: 2, stderr: changed_message } } else { truth }
+      operation += 1
+    }
+
+    expect operation > first_read + 3  // So it was also written after the last read.
+  })
+}
+
 // What goes wrong after a cycle's first record, while no current flows.
 type Mishap =
   | noise                     // five bytes that aren't a record
