@@ -16,6 +16,7 @@
 10. A saved report is exactly what the same command would have printed.
 11. REPORT holds either what it held before or the whole new report, and never a part of one.
 12. A journal that begins after cycle 1 is never clean, and its first cycle is INCOMPLETE.
+13. A report never mixes a journal's old and new contents. README.md gives the changes that can't be noticed.
 
 ## Other rules
 - A last record that fails its checksum is corruption, and not a torn tail, even if it's also too short.
@@ -26,7 +27,8 @@
 - Cycles are listed in the journal's order. A number that comes back after another gets a new row.
 - An empty file is a clean journal with no cycles.
 - If reading fails partway, no totals are printed.
-- A journal that's still growing is read up to the size that it had when it was opened. One that gets shorter before it has all been read is a read error, which names the file and says "it got shorter while it was being read". It's called busy only if it really is, or if it's back to its full size, or can't be measured, just after the read that failed.
+- A journal that's still growing is read up to the size that it had when it was opened. One that's found to be shorter than that, even after its last byte was read, "got shorter" and not "changed". It's called busy only if it really is, or if it was cut short and is back to its full size with the bytes read so far unchanged.
+- A journal that's written over with the same bytes, or only where the read hasn't yet reached, gets its report.
 - Voltage is covered by the checksum, but isn't reported.
 - A printed report goes wherever the shell sends it, even onto the journal itself, as with `inspect FILE >> FILE`.
 - `--output` refuses the journal under any of its names, including a symbolic or a hard link. It can't tell which file a pipe was filled from, as in `cat FILE | cellj inspect /dev/stdin --output FILE`.

@@ -27,7 +27,7 @@ The kinds of sample are `clean`, `torn`, `corrupt` and `restart`.
 |-|-|
 | 0 | The journal is clean |
 | 1 | The run was interrupted: a torn tail, a counter reset, a time gap or a jump in the cycle number |
-| 2 | A wrong command line, a `--baseline` that can't be used, a file that can't be read, or output that can't be written or saved |
+| 2 | A wrong command line, a `--baseline` that can't be used, a file that can't be read or that changes meanwhile, or output that can't be written or saved |
 | 3 | The journal is corrupt. The records on both sides of the damage are still used |
 | 141 | The output went to a pipe that was closed early, as by `head` |
 
@@ -112,7 +112,16 @@ A journal is a series of 28-byte records, with no header and no end-of-run mark.
 
 A **torn tail** is at most one record's worth of bytes at the very end, which begin as an intact record does and stop early. As much of the checksum and the markers as was written has to be right. The unwritten part, even all of it, may read as zeros. Right after corruption, it also needs its whole start marker. Any other bytes that aren't an intact record are **corruption**.
 
-A journal may be inspected during a run. A record that's still being written then shows as a torn tail.
+### A journal that changes during the read
+A journal may be inspected during a run. A record that's still being written then shows as a torn tail. It may also be renamed.
+
+If, when the read ends, the file no longer holds the bytes that were read, there's no report and REPORT is left alone. The exit code is 2, and the message says "it changed while it was being read", or "it got shorter while it was being read". To find out, a journal whose size or times have changed is read a second time, and compared by a 64-bit checksum.
+
+These changes can't be noticed:
+- One that leaves the file's size and both its modification and status-change times as they were. That can be so of a write through a memory mapping, a single long write that began before the journal was opened, a write within one tick of the disk's clock after the last (a few milliseconds, or 2 s on FAT), and another machine's write to a network disk.
+- An overwrite that's unfinished, but hasn't yet changed a byte that was already read. The file then really does hold the mix that's reported.
+- One that's undone before the second read gets there, or that happens to keep the checksum.
+- Any change to the file behind a pipe, as in `cat FILE | cellj inspect /dev/stdin`, or to a device.
 
 ## What's proved
 The proofs say what a report holds when there is one. That you do get one, for every journal that can be read and every `--baseline` that can be used, is only tested. So is most of the report's wording, as the next section lists.
@@ -135,15 +144,16 @@ Even if the journal changes or can't be read:
 - Without `--output`, the program only reads files. With it, it saves REPORT at most once, and changes nothing else. Its limits also enforce at run time that only REPORT is written.
 - Before every save, it checks that REPORT and the journal's name don't lead to the same file. That doesn't prove that the journal is safe: "Saving a report" says what the check misses.
 - If the journal can't be opened, or any read of it fails, no report is printed or saved and the exit code is 2.
+- Every report comes after a check that the journal still holds what was read. That the check notices a change, and lets an unchanged journal pass, is only tested.
 
 src/rules.stet defines what an inspection has to find, and src/life_rules.stet what `life` has to. The proofs are about runs that finish. They take Stet's library as given, including its CRC-32, its reader, its saving of a file and its parsing of the command line.
 
 ## What's only tested
-- That a journal that grows is read up to the size that it had when it was opened, that one that shrinks is an error that says so, and that a pause in a pipe isn't the end.
+- That a journal that grows is read up to the size that it had when it was opened, that one that shrinks or is overwritten is an error that says so, and that a pause in a pipe isn't the end.
 - The rest of the report's text: the heading, the reasons after INCOMPLETE, the lines for resets, time gaps and jumps, and the numbers in the findings and the summary.
 - The text of `life`'s headings, of its last two lines and the numbers in them, of the reasons in the CSV, and of the messages about `--baseline`.
 - That `--max-gap` is 120 and `--end-at` is 80 unless they're given, and which values the options take.
-- The exit codes for a wrong command line, for output that can't be written or saved, and for a closed pipe.
+- The exit codes for a wrong command line, for output or help that can't be written or saved, and for a closed pipe.
 - That REPORT ends up with exactly the report's bytes, and is the old file or the whole new one after a kill, a power cut, a failing or full disk, or a second run at the same time.
 - That a wrong command line leaves REPORT alone, that links to the journal are recognized, and the messages about a REPORT that can't be saved.
 - That the checksum is zlib's, against bytes from an independent encoder.

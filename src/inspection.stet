@@ -1,15 +1,17 @@
 // Reads a whole journal, and collects its cycles' totals and everything that's wrong with it.
 part proofs/inspection
 
+import file_details
 import io
 import system
 import ./cycles { Loss, Totals, is_counter_reset }
-import ./journal { GotShorter, Part, Piece, Span, covers, end_of, got_shorter, read_piece }
+import ./journal { Part, Piece, Span, covers, end_of, got_shorter, read_piece }
 import ./record { Milliseconds, Record, is_plainly_unfinished, is_unfinished, starts_intact }
 import ./rules {
   begins_with_records, carries_on, charge_of, counter_before, findings_of, has_loss, is_clean,
   is_joined, is_undamaged, last_damage, latest_record, record_at, row_count, row_of, starts_run,
 }
+import ./source { Changed, GotShorter, Source }
 
 pub type Finding =
   | corruption(Span)
@@ -47,12 +49,22 @@ pub type Inspection {
     }
   }
 
-pub fn inspect(path: Path, max_gap: Milliseconds) -> Inspection fails io.Error | GotShorter {
+pub fn inspect(path: Path, max_gap: Milliseconds) -> Inspection
+    fails io.Error | GotShorter | Changed {
   claim never uses files except [files.read]
   claim if succeeds { result.totals.max_gap == max_gap }
 
-  // It fails exactly when the file can't be opened or read, and never because of what's in it.
-  claim fails == (io.open failed or io.Reader.fill failed)
+  // It fails exactly when the file can't be opened or read, or no longer holds what was read, and
+  // never because of what's in it.
+  claim fails
+    == (io.open failed
+      or file_details.metadata_of failed
+      or io.Reader.fill failed
+      or Source.confirm failed)
+
+  // That's checked before every report, and nothing is read after it.
+  claim if succeeds { Source.confirm returned _ }
+  claim before read_piece(_, _) { Source.confirm never called }
 
   // Every byte is accounted for. Inspection's own claims say what's made of each part.
   claim every contents: List<u8> {
@@ -149,10 +161,12 @@ pub fn inspect(path: Path, max_gap: Milliseconds) -> Inspection fails io.Error |
   }
 
   file = io.open(path)
+  var source = Source { opened: file_details.metadata_of(file) }
   var input = file.reader(), inspection = Inspection { totals: Totals.new(max_gap) }
   loop {
     // A failure leaves the loop. Saying so shortens the search.
-    invariant io.open never failed and io.Reader.fill never failed
+    invariant io.open never failed and file_details.metadata_of never failed
+    invariant io.Reader.fill never failed and Source.confirm never called
     invariant every contents: List<u8> {
       if io.holds(path.display(), contents) {
         input.position() <= contents.size and covers(inspection.parts, contents, input.position())
@@ -160,12 +174,19 @@ pub fn inspect(path: Path, max_gap: Milliseconds) -> Inspection fails io.Error |
     }
 
     offset = input.position()
-    next = read_piece(edit input) catch failure {
+    next = read_piece(edit input, edit source.seen) catch failure {
       if got_shorter(file, input, failure) { fail GotShorter { path: file.name } }
+
+      // One that was emptied and filled again, as by cp, may be back to its full size by now.
+      if failure.reason is :busy { source.confirm(file) }
       fail failure
     }
 
-    piece = next else return inspection
+    piece = next else {
+      source.confirm(file)
+      return inspection
+    }
+
     inspection.add(piece, offset, proof_only(input.position()))
   }
 }

@@ -112,3 +112,11 @@ test "a journal that really is busy isn't said to have got shorter" {
 
   expect inspect_bytes(reading(1, 0)) fails io.Error { reason: :busy, .. }
 }
+
+test "a journal whose times can't be found, before the read or after it, isn't taken on trust" {
+  Fs.files["journal"] = reading(1, 0)
+  metadata = file_details.metadata_of(io.open("journal"))
+  if each(false, true) { FileInfo.stat_of.answer_next(:ok(metadata)) }
+  FileInfo.stat_of.answer_next(:failed(:other))
+  expect inspect("journal", 1000) fails io.Error { reason: :other, .. }
+}

@@ -4,8 +4,9 @@ import io
 import system
 import ./record {
   Record, decode, is_partly_written, is_plainly_unfinished, is_unfinished, record_size,
-  starts_intact, starts_with_record,
+  size_of_damage, starts_intact, starts_with_record,
 }
+import ./source { Fingerprint }
 
 pub data Span { offset: Int, size: Int }
 
@@ -51,13 +52,6 @@ pub spec fn end_of(parts: [Part], count: Int) -> Int {
   if 0 < count <= parts.size { parts[count - 1].end } else { 0 }
 }
 
-// The failure for a journal that's cut short before it has all been read.
-pub data GotShorter { path: Text }
-
-pub GotShorter is Shown {
-  fn text(self) -> LogLine { "{@path}: it got shorter while it was being read" }
-}
-
 // Whether a read failed because the file is shorter than when `input` began on it. A Reader calls
 // that :busy, as it does a file that really is busy, so only the size can tell them apart.
 pub fn got_shorter(file: io.File, input: io.Reader, failure: io.Error) -> Bool {
@@ -67,8 +61,17 @@ pub fn got_shorter(file: io.File, input: io.Reader, failure: io.Error) -> Bool {
   size_now < size_when_opened
 }
 
-// Returns the next piece, or none at the end of the journal.
-pub fn read_piece(edit input: io.Reader) -> Piece? fails io.Error {
+// Buffers a record's worth of bytes, and one more to show whether the file goes on after it.
+// Returns how many there are, and adds any that are new to `seen`.
+inline fn look_ahead(edit input: io.Reader, edit seen: Fingerprint) -> Int fails io.Error {
+  already = input.buffered().size
+  available = input.fill(record_size + 1)
+  if available > already { seen.add(input.buffered()[already..]) }
+  available
+}
+
+// Returns the next piece, or none at the end of the journal. `seen` is all that has been read.
+pub fn read_piece(edit input: io.Reader, edit seen: Fingerprint) -> Piece? fails io.Error {
   require input.end == system.no_limit
 
   claim never uses files except [files.read]
@@ -105,9 +108,7 @@ pub fn read_piece(edit input: io.Reader) -> Piece? fails io.Error {
   }
 
   offset = input.position()
-
-  // The extra byte shows whether the file goes on after this record. If so, it isn't the tail.
-  available = input.fill(record_size + 1)
+  available = look_ahead(edit input, edit seen)
   if available == 0 { return none }
 
   if decode(input.buffered()) is some(intact) {
@@ -122,7 +123,7 @@ pub fn read_piece(edit input: io.Reader) -> Piece? fails io.Error {
 
   // The next record may be at any offset, since a restarted tester can append to a torn record.
   input.skip(1)
-  while input.fill(record_size + 1) > 0 and not starts_with_record(input.buffered()) {
+  while look_ahead(edit input, edit seen) > 0 and not starts_with_record(input.buffered()) {
     invariant offset < input.position()
     invariant every contents: List<u8> {
       if io.holds(input.name, contents) and offset <= contents.size {
@@ -131,7 +132,7 @@ pub fn read_piece(edit input: io.Reader) -> Piece? fails io.Error {
       }
     }
 
-    input.skip(1)
+    input.skip(1 + size_of_damage(input.buffered()[1..]))
   }
 
   :corrupt(Span { offset, size: input.position() - offset })

@@ -1,3 +1,4 @@
+import crc
 import io
 import system { FakeDisk }
 import ./record { encode }
@@ -6,8 +7,11 @@ with Fs, Disk, FileInfo, FileControl = FakeDisk.new()
 
 fn pieces_of(bytes: [u8]) -> List<Piece> {
   Fs.files["journal"] = copy bytes
-  var input = io.reader("journal"), pieces = List<Piece>()
-  while read_piece(edit input) is some(piece) { pieces.push(piece) }
+  var input = io.reader("journal"), seen = Fingerprint {}, pieces = List<Piece>()
+  while read_piece(edit input, edit seen) is some(piece) { pieces.push(piece) }
+
+  // However the bytes are split up, each has been seen once.
+  expect seen == Fingerprint { size: bytes.size, checksum: crc.crc64(0, bytes) }
   pieces
 }
 

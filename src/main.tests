@@ -1,4 +1,6 @@
 // These tests run the real main on a simulated machine.
+import file_details
+import io
 import sim
 import server/scenarios {
   CommandResult, main_host, read_file, read_file_bytes, run_command, write_file,
@@ -405,8 +407,8 @@ fn run_disturbed(command: Str, operation: Int, disturb: concurrent fn()) -> Comm
   if was_disturbed is none { none } else { result }
 }
 
-// The first two operations open the journal and find its size, and the rest read it.
-const first_read = 3
+// The first three operations open the journal and find its times and size. The reads come next.
+const first_read = 4
 
 test "a read that fails after some records prints no totals" with scenarios {
   var journal = long_journal()
@@ -423,6 +425,13 @@ test "a read that fails after some records prints no totals" with scenarios {
       operation,
       () => main_host().edit_disk(disk => disk.failing_calls = [0]),
     ) is some(result) {
+      // The fake disk has no fault for the last operation, which looks at the journal's times.
+      // inspection.tests makes that one fail.
+      if main_host().edit_disk(disk => disk.failing_calls == [0]) {
+        expect inspect_disturbed(journal, operation + 1, () => {}) is none
+        break
+      }
+
       stderr = "cellj: \"journal\": the system reported an error\n"
       expect result == CommandResult { exit_code: 2, stderr }
       operation += 1
@@ -498,6 +507,48 @@ test "a corrupt journal that's overwritten by another during the read isn't clea
     expect run_disturbed(command, first_read + 2, () => overwrite_journal(other))
       == CommandResult { exit_code: 2, stderr: changed_message }
     expect read_file("report") == old_report()
+  })
+}
+
+test "a journal that's cut short after its last read got shorter" with scenarios {
+  journal = two_cycles()
+  with_tool(() => {
+    stderr = "cellj: \"journal\": it got shorter while it was being read\n"
+    expect inspect_disturbed(journal, first_read + 2, () => overwrite_journal(journal[..28]))
+      == CommandResult { exit_code: 2, stderr }
+  })
+}
+
+test "an overwrite is noticed even if it puts the journal's time back" with scenarios {
+  journal = two_cycles()
+  with_tool(() => {
+    write_file("journal", journal)
+    before = file_details.metadata_of(io.open("journal"))
+    result = run_disturbed("inspect journal", first_read + 1, () => {
+      overwrite_journal(journal.reversed())
+      file_details.set_times("journal", before.modified, before.accessed) catch e { panic("{e}") }
+    })
+
+    expect result == CommandResult { exit_code: 2, stderr: changed_message }
+  })
+}
+
+fn move_file(from: Path, to: Path) {
+  scenarios.wait(1s)
+  io.rename(from, to) catch e { panic("{e}") }
+}
+
+test "a journal that's renamed is read to its end, even if another takes its name" with scenarios {
+  journal = long_journal()
+  operation = each(first_read..first_read + 5)
+  with_tool(() => {
+    expected = inspect_journal(journal)
+    result = inspect_disturbed(journal, operation, () => {
+      move_file("journal", "renamed")
+      write_file("journal", two_cycles())
+    })
+
+    expect result == expected
   })
 }
 

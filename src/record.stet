@@ -132,6 +132,16 @@ pub fn starts_with_record(rest: [u8]) -> Bool {
   rest.starts_with(start_marker) and (decode(rest) is not none or is_partly_written(rest))
 }
 
+// How many of these bytes a reader that's looking for its place can pass over, whatever follows.
+pub fn size_of_damage(bytes: [u8]) -> Int {
+  claim 0 <= result <= bytes.size
+  claim every at in 0..result { at + 28 < bytes.size and not starts_intact(bytes[at..]) }
+
+  var size = 0
+  while size + record_size < bytes.size and not starts_with_record(bytes[size..]) { size += 1 }
+  size
+}
+
 // Whether `tail` is what an interrupted write of some intact record could leave, which may be
 // nothing at all.
 pub spec fn is_unfinished(tail: [u8]) -> Bool {
