@@ -139,6 +139,16 @@ done
 
 expect_exit 1 "$PROGRAM" inspect journal --output /dev/null
 
+# A link to /dev/null discards the report too, and a link that's refused is named as it was typed.
+ln -s /dev/null discard
+expect_exit 1 "$PROGRAM" inspect journal --output discard
+test ! -s out
+test ! -s err
+test -L discard
+ln -s nowhere/report astray
+expect_exit 2 "$PROGRAM" inspect journal --output astray
+test "$(cat err)" = 'cellj: "astray": no such file or folder'
+
 # The rows of --csv are saved before the rest is written, and losing that is still an error.
 if [ -w /dev/full ]; then
   expect_exit 1 "$PROGRAM" life journal --csv
