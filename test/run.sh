@@ -149,6 +149,30 @@ ln -s nowhere/report astray
 expect_exit 2 "$PROGRAM" inspect journal --output astray
 test "$(cat err)" = 'cellj: "astray": no such file or folder'
 
+# Whatever a link leads to, it fares as its target does, but under its own name.
+expect_like() {
+  target_code=0
+  "$PROGRAM" inspect journal --output "$1" > out 2> err 3<> report || target_code=$?
+  sed "s|\"$1|\"$2|" err > expected_err
+  expect_exit "$target_code" "$PROGRAM" inspect journal --output "$2" 3<> report
+  cmp -s err expected_err || { echo "$2 to $1: $(cat err), not $(cat expected_err)"; exit 1; }
+  test ! -s out
+  test -L "$2"
+}
+
+ln -s loop loop
+for target in report reports/new reports reports/ pipe nowhere/report nowhere/deeper/report \
+  nowhere/ report/below journal loop /dev/null /dev/zero /dev/full /dev/stdout /dev/fd/3; do
+  rm -f link reports/link
+  ln -s "$target" link
+  expect_like "$target" link
+
+  # So does a link to that link, unless it ends at one of the program's own streams.
+  case $target in /dev/stdout | /dev/fd/3) continue ;; esac
+  ln -s ../link reports/link
+  expect_like "$target" reports/link
+done
+
 # The rows of --csv are saved before the rest is written, and losing that is still an error.
 if [ -w /dev/full ]; then
   expect_exit 1 "$PROGRAM" life journal --csv
