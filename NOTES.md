@@ -2,6 +2,7 @@
 
 ## Open questions
 - Should `--output` be able to replace the journal that's being read? The ticket replaces REPORT "whatever it's called and whatever it holds", but that would destroy the journal, against rule 1. For now rule 1 wins, and the command exits with 2. Any other file is replaced, even another journal.
+- Should the program be allowed to read any file, to word one message better? A REPORT that's a link to a folder that the link itself is in, as after `ln -s . here`, is refused with "access is denied" and a line about the program's limits, where the ticket asks for "it's a folder". Only `may read anything` in package.stet would let it see that, so for now the limit stays.
 
 ## Rules that must always hold
 1. Inspecting a journal never changes it.
@@ -34,6 +35,7 @@
 - `--output` refuses the journal under any of its names, including a symbolic or a hard link. It can't tell which file a pipe was filled from, as in `cat FILE | cellj inspect /dev/stdin --output FILE`.
 - A REPORT that can't be replaced in one step, such as a pipe, a terminal or a file in a read-only folder, can't be saved. /dev/null is accepted.
 - A REPORT that's replaced keeps its permissions, and one that the user may not write is refused. If it's a symbolic link, the file that it leads to is saved, and the link stays.
+- A link as REPORT fares as its target would, even /dev/null, and a message names it as it was typed. Some aren't followed: another user's in a folder such as /tmp, one to the file that a standard stream goes to, and a link to a link to such a stream. Those are "denied", or "no such file or folder" if nothing is there.
 - With `--csv`, REPORT is saved before the rest goes to standard error. So if the save fails there's only its message, and if standard error fails the new REPORT stays.
 - Charge that's too little to show in the table still counts as some, for a percentage and for the baseline.
 - A percentage that's too long for its column is printed in full, and pushes the rest of its row along.

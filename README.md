@@ -155,7 +155,7 @@ src/rules.stet defines what an inspection has to find, and src/life_rules.stet w
 - That `--max-gap` is 120 and `--end-at` is 80 unless they're given, and which values the options take.
 - The exit codes for a wrong command line, for output or help that can't be written or saved, and for a closed pipe.
 - That REPORT ends up with exactly the report's bytes, and is the old file or the whole new one after a kill, a power cut, a failing or full disk, or a second run at the same time.
-- That a wrong command line leaves REPORT alone, that links to the journal are recognized, and the messages about a REPORT that can't be saved.
+- That a wrong command line leaves REPORT alone, that links are followed, that those to the journal are recognized, and the messages about a REPORT that can't be saved.
 - That the checksum is zlib's, against bytes from an independent encoder.
 - The samples.
 

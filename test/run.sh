@@ -160,18 +160,24 @@ expect_like() {
   test -L "$2"
 }
 
+mkdir links
 ln -s loop loop
 for target in report reports/new reports reports/ pipe nowhere/report nowhere/deeper/report \
   nowhere/ report/below journal loop /dev/null /dev/zero /dev/full /dev/stdout /dev/fd/3; do
-  rm -f link reports/link
+  rm -f link links/link
   ln -s "$target" link
   expect_like "$target" link
 
   # So does a link to that link, unless it ends at one of the program's own streams.
   case $target in /dev/stdout | /dev/fd/3) continue ;; esac
-  ln -s ../link reports/link
-  expect_like "$target" reports/link
+  ln -s ../link links/link
+  expect_like "$target" links/link
 done
+
+# The program's limits don't let it look through a link to a folder that the link is in.
+ln -s ../reports reports/link
+expect_exit 2 "$PROGRAM" inspect journal --output reports/link
+test "$(tail -n 1 err)" = 'cellj: "reports/link": access is denied'
 
 # The rows of --csv are saved before the rest is written, and losing that is still an error.
 if [ -w /dev/full ]; then
