@@ -1179,6 +1179,68 @@ test "--output never replaces the journal" with scenarios {
   })
 }
 
+fn other_journal_refusal(name: Str) -> CommandResult {
+  CommandResult {
+    exit_code: 2,
+    stderr: "cellj: \"{name}\": it's a journal, which a report never replaces\n",
+  }
+}
+
+test "--output doesn't replace another journal, as in inspect --output *.ccj" with scenarios {
+  with_tool(() => {
+    write_file("a.ccj", troubled_journal(:rest(0)))
+    write_file("b.ccj", healthy_journal())
+    expect run_command("{each_reporting_command()} --output a.ccj b.ccj")
+      == other_journal_refusal("a.ccj")
+    expect read_file_bytes("a.ccj") == troubled_journal(:rest(0))
+  })
+}
+
+test "one intact record among noise makes REPORT a journal" with scenarios {
+  damaged = concat(["noise at the start\n", charging(1, [0]), "and more noise"])
+  with_tool(() => {
+    write_file("run.ccj", healthy_journal())
+    write_file("old.dat", damaged)
+    expect run_command("life run.ccj --csv --output old.dat") == other_journal_refusal("old.dat")
+    expect read_file_bytes("old.dat") == damaged
+  })
+}
+
+test "a start marker alone doesn't make REPORT a journal" with scenarios {
+  with_tool(() => {
+    write_file("run.ccj", healthy_journal())
+    write_file("note.ccj", "CCJ1 is the start marker. This is only a note.\r\n")
+    expect run_command("inspect run.ccj --output note.ccj") == CommandResult { exit_code: 0 }
+    expect read_file("note.ccj") == run_command("inspect run.ccj").stdout
+  })
+}
+
+test "--output doesn't replace the journal after it's renamed to REPORT" with scenarios {
+  with_tool(() => {
+    write_file("live", healthy_journal())
+    stderr = "cellj: \"saved\": it's the journal, which a report never replaces\n"
+    expect run_disturbed(
+      "inspect live --output saved",
+      first_read,
+      () => move_file("live", "saved"),
+    ) == CommandResult { exit_code: 2, stderr }
+    expect read_file_bytes("saved") == healthy_journal()
+  })
+}
+
+// Where a report that's called r is written before it's renamed.
+const draft_of_r = ".r.af63ef4c86020cd5.saving~"
+
+test "--output doesn't remove a journal that has the name of the save's hidden file"
+    with scenarios {
+  with_tool(() => {
+    write_file(draft_of_r, healthy_journal())
+    stderr = "cellj: \"r\": saving it would remove the journal \"{draft_of_r}\"\n"
+    expect run_command("inspect {draft_of_r} --output r") == CommandResult { exit_code: 2, stderr }
+    expect read_file_bytes(draft_of_r) == healthy_journal() and read_file("r") is none
+  })
+}
+
 test "sample doesn't take --output" with scenarios {
   with_tool(() => {
     result = run_command("sample clean --output run.ccj")

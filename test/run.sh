@@ -128,6 +128,11 @@ for input in journal symbolic /dev/stdin; do
   done
 done
 
+# Nor is it when it arrives through a pipe.
+cat journal | expect_exit 2 "$PROGRAM" inspect /dev/stdin --output journal
+expect_text err '"journal": '
+cmp journal before
+
 # What can't be replaced in one step is refused, and left as it was.
 mkfifo pipe
 for output in reports pipe /dev/stdout /dev/fd/3; do
