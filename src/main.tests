@@ -2,10 +2,11 @@
 import file_details
 import io
 import sim
+import system
 import server/scenarios {
   CommandResult, main_host, read_file, read_file_bytes, run_command, write_file,
 }
-import ./record { Milliseconds, Record, encode }
+import ./record { Milliseconds, Record, decode, encode }
 import ./sample { Kind, write_sample }
 
 fn with_tool(scene: fn()) { scenarios.run(main, autostart: false, scene) }
@@ -1238,6 +1239,111 @@ test "--output doesn't remove a journal that has the name of the save's hidden f
     stderr = "cellj: \"r\": saving it would remove the journal \"{draft_of_r}\"\n"
     expect run_command("inspect {draft_of_r} --output r") == CommandResult { exit_code: 2, stderr }
     expect read_file_bytes(draft_of_r) == healthy_journal() and read_file("r") is none
+  })
+}
+
+test "REPORT is replaced exactly when it holds no intact record" (
+  noise: (List<u8>, List<u8>),
+  padding: u16,
+  record: Record,
+  damage: u8?,
+) with scenarios {
+  var middle = encode(record)
+  if damage is some(at) { middle[at % 28] ^= 1 }
+  held = concat([List.filled(padding % 4200, u8('C')), noise.0, middle, noise.1])
+  with_tool(() => {
+    write_file("run.ccj", healthy_journal())
+    write_file("report", held)
+    result = run_command("inspect run.ccj --output report")
+    if List.filled_by(held.size, at => decode(held[at..])).any(found => found is not none) {
+      expect result == other_journal_refusal("report") and read_file_bytes("report") == held
+    } else {
+      expect result == CommandResult { exit_code: 0 }
+      expect read_file("report") == run_command("inspect run.ccj").stdout
+    }
+  })
+}
+
+test "a REPORT that can't be read is refused" with scenarios {
+  with_tool(() => {
+    write_file("run.ccj", healthy_journal())
+    write_file("report", old_report())
+    file_details.chmod("report", 0o200)
+    stderr = "cellj: \"report\": it can't be read, to see if it's a journal: access is denied\n"
+    expect run_command("inspect run.ccj --output report") == CommandResult { exit_code: 2, stderr }
+    expect read_file("report") == old_report()
+  })
+}
+
+// Moves a journal to `name` before each of a run's file operations in turn, and counts the runs
+// that destroyed it. It's either another journal, or the one that's read, whatever that holds.
+fn count_losses(name: Str) -> Int {
+  (moved, journal) = each(
+    ("other", healthy_journal()),
+    ("live", healthy_journal()),
+    ("live", copy two_cycles()[..27]),
+    ("live", concat(["noise"])),
+    ("live", List<u8>()),
+  )
+  has_old_report = each(false, true)
+  var losses = 0, operation = 1
+  loop {
+    for stale in ["r", draft_of_r] { io.remove("./{stale}") }
+    if has_old_report { write_file("r", old_report()) }
+    write_file("live", two_cycles())
+    write_file(moved, journal)
+    _ = run_disturbed("inspect live --output r", operation, () => {
+      move_file("./{moved}", "./{name}")
+    }) else return losses
+
+    if read_file_bytes(name) != journal { losses += 1 }
+    operation += 1
+  }
+}
+
+// No look can cover the instant between itself and the change. That's the rename for REPORT, and
+// the three operations in which the library opens the folder and makes its hidden file.
+test "a journal that's moved into a save's way survives, but for the last instant" with scenarios {
+  with_tool(() => {
+    (name, uncovered) = each(("r", 1), (draft_of_r, 3))
+    expect count_losses(name) <= uncovered
+  })
+}
+
+test "whatever REPORT is called, a journal with the name of its hidden file survives"
+    with scenarios {
+  name =
+    each("r", ".r", "a".repeat(222), "a".repeat(255), "a{"é".repeat(120)}", "aaa{"😀".repeat(60)}")
+  output = each("reports/{name}", "link")
+  with_tool(() => {
+    write_file("run.ccj", healthy_journal())
+    io.make_folders("reports")
+    file_details.make_symlink(system.any_path("reports/{name}"), "link")
+
+    // The name is found by watching a save, so as not to share the program's idea of it.
+    command = "inspect run.ccj --output {output}"
+    var operation = 1, hidden: Text? = none
+    while hidden is none {
+      (_, some(names)) = sim.pause_at_file_operation(
+        operation,
+        1m,
+        () => run_command(command),
+        _ => { main_host().edit_disk(disk => disk.files.keys()) },
+      ) else {
+        panic("the save had no hidden file")
+      }
+
+      hidden = copy names.first_where(file => file.ends_with("~"))
+      operation += 1
+    }
+
+    draft = hidden else never
+    write_file(draft, two_cycles())
+    expect run_command(command).exit_code == 2 and read_file_bytes(draft) == two_cycles()
+
+    // What a crash left there is still cleared away.
+    write_file(draft, old_report())
+    expect run_command(command).exit_code == 0 and read_file(draft) is none
   })
 }
 

@@ -128,10 +128,29 @@ for input in journal symbolic /dev/stdin; do
   done
 done
 
-# Nor is it when it arrives through a pipe.
-cat journal | expect_exit 2 "$PROGRAM" inspect /dev/stdin --output journal
-expect_text err '"journal": '
-cmp journal before
+# Nor is it when it arrives through a pipe, even if it has no intact record.
+for size in 1000000 28 27 1 0; do
+  head -c "$size" journal > piped
+  cp piped before
+  cat piped | expect_exit 2 "$PROGRAM" inspect /dev/stdin --output piped
+  expect_text err '"piped": '
+  cmp piped before
+done
+
+# Nor is a journal removed for having the name of the save's hidden file, however that's reached.
+hidden=reports/.r.af63ef4c86020cd5.saving~
+cp journal "$hidden"
+ln -s reports/r to_r
+for output in reports/r folder/reports/r reports/../reports/r "$PWD/reports/r" to_r; do
+  expect_exit 2 "$PROGRAM" inspect journal --output "$output"
+  expect_text err 'would remove the journal'
+  cmp "$hidden" journal
+done
+
+# A file that only has the same size is replaced.
+echo old > other
+printf CCJ1 | expect_exit 1 "$PROGRAM" inspect /dev/stdin --output other
+expect_text other 'torn tail'
 
 # What can't be replaced in one step is refused, and left as it was.
 mkfifo pipe
@@ -143,6 +162,12 @@ for output in reports pipe /dev/stdout /dev/fd/3; do
 done
 
 expect_exit 1 "$PROGRAM" inspect journal --output /dev/null
+
+# Looking for journals doesn't change why a path is refused.
+expect_exit 2 "$PROGRAM" inspect journal --output nowhere/../report
+test "$(cat err)" = 'cellj: "nowhere/../report": no such file or folder'
+expect_exit 2 "$PROGRAM" inspect journal --output report/
+test "$(cat err)" = 'cellj: "report/": the path or the operation is invalid'
 
 # A link to /dev/null discards the report too, and a link that's refused is named as it was typed.
 ln -s /dev/null discard
