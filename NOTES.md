@@ -1,7 +1,6 @@
 # Notes
 
 ## Open questions
-- Should `--output` be able to replace the journal that's being read? The ticket replaces REPORT "whatever it's called and whatever it holds", but that would destroy the journal, against rule 1. For now rule 1 wins, and the command exits with 2. Any other file is replaced, even another journal.
 - Should the program be allowed to read any file, to word one message better? A REPORT that's a link to a folder that the link itself is in, as after `ln -s . here`, is refused with "access is denied" and a line about the program's limits, where the ticket asks for "it's a folder". Only `may read anything` in package.stet would let it see that, so for now the limit stays.
 
 ## Rules that must always hold
@@ -18,6 +17,7 @@
 11. REPORT holds either what it held before or the whole new report, and never a part of one.
 12. A journal that begins after cycle 1 is never clean, and its first cycle is INCOMPLETE.
 13. A report never mixes a journal's old and new contents. README.md gives the changes that can't be noticed.
+14. Saving a report never destroys the journal that's being read, or replaces a file that holds an intact record. README.md gives the one instant that can't be covered.
 
 ## Other rules
 - A last record that fails its checksum is corruption, and not a torn tail, even if it's also too short.
@@ -32,7 +32,8 @@
 - A journal that's written over with the same bytes, or only where the read hasn't yet reached, gets its report.
 - Voltage is covered by the checksum, but isn't reported.
 - A printed report goes wherever the shell sends it, even onto the journal itself, as with `inspect FILE >> FILE`.
-- `--output` refuses the journal under any of its names, including a symbolic or a hard link. It can't tell which file a pipe was filled from, as in `cat FILE | cellj inspect /dev/stdin --output FILE`.
+- When the journal arrives through a pipe, a REPORT with just the same bytes is taken to be it, even if both are empty. One with no intact record that was only partly piped in can't be recognized.
+- A file with the name of the save's hidden file that the user may not read doesn't stop the save, since another user's killed run can leave one.
 - A REPORT that can't be replaced in one step, such as a pipe, a terminal or a file in a read-only folder, can't be saved. /dev/null is accepted.
 - A REPORT that's replaced keeps its permissions, and one that the user may not write is refused. If it's a symbolic link, the file that it leads to is saved, and the link stays.
 - A link as REPORT fares as its target would, even /dev/null, and a message names it as it was typed. Some aren't followed: another user's in a folder such as /tmp, one to the file that a standard stream goes to, and a link to a link to such a stream. Those are "denied", or "no such file or folder" if nothing is there.

@@ -93,9 +93,13 @@ For plotting, `life FILE --csv` prints only a heading and the rows. The findings
 
 REPORT is created, or replaced without asking. Unlike the shell's `>`, this leaves it alone if there's no report. It holds either what it held before or the whole new report, even after a kill or a power cut, though on a FAT or exFAT disk a power cut can lose both. If it can't be saved, the exit code is 2 and a message names it. No folder is created.
 
-**The journal that's being read is refused as REPORT,** even through a link, and the exit code is 2. That check misses a journal that arrives through a pipe, or whose name or link is changed during the run. Any other journal is replaced like any other file.
+**A journal is refused as REPORT.** The exit code is 2, and nothing is changed. That covers:
+- any file that holds an intact record anywhere, however damaged, and any that can't be read to find out.
+- the journal that's being read, whatever it holds, through any link and after any rename. If it arrives through a pipe, that's any file with just the same bytes.
 
-The report is put together in memory, written to a hidden file beside REPORT, and then renamed. So the folder has to be writable, and have room for both reports. A run that's killed may leave the hidden file, which the next save removes.
+REPORT is looked at before the save, and again just before the new report takes its name. A journal that another program puts there in the instant between that look and the rename would still be lost.
+
+The report is put together in memory, written to a hidden file beside REPORT, and then renamed. So the folder has to be writable, and have room for both reports. A run that's killed may leave the hidden file, which the next save removes. If a journal has that file's name when the save begins, the save is refused.
 
 ## The journal
 A journal is a series of 28-byte records, with no header and no end-of-run mark. Numbers are little-endian.
@@ -142,7 +146,7 @@ For any journal that doesn't change while it's read, and any `--max-gap`:
 
 Even if the journal changes or can't be read:
 - Without `--output`, the program only reads files. With it, it saves REPORT at most once, and changes nothing else. Its limits also enforce at run time that only REPORT is written.
-- Before every save, it checks that REPORT and the journal's name don't lead to the same file. That doesn't prove that the journal is safe: "Saving a report" says what the check misses.
+- No save begins until REPORT has been examined. A regular file passes only if it was searched and no intact record was found, and that search misses none in a file that stays as it is. Telling the journal that was read from other files, the second look and the look at the hidden file are only tested.
 - If the journal can't be opened, or any read of it fails, no report is printed or saved and the exit code is 2.
 - Every report comes after a check that the journal still holds what was read. That the check notices a change, and lets an unchanged journal pass, is only tested.
 
@@ -155,7 +159,7 @@ src/rules.stet defines what an inspection has to find, and src/life_rules.stet w
 - That `--max-gap` is 120 and `--end-at` is 80 unless they're given, and which values the options take.
 - The exit codes for a wrong command line, for output or help that can't be written or saved, and for a closed pipe.
 - That REPORT ends up with exactly the report's bytes, and is the old file or the whole new one after a kill, a power cut, a failing or full disk, or a second run at the same time.
-- That a wrong command line leaves REPORT alone, that links are followed, that those to the journal are recognized, and the messages about a REPORT that can't be saved.
+- That a wrong command line leaves REPORT alone, that links are followed, that the journal is recognized through a link, a rename or a pipe, and the messages about a REPORT that can't be saved.
 - That the checksum is zlib's, against bytes from an independent encoder.
 - The samples.
 

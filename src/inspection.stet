@@ -23,6 +23,7 @@ pub type Finding =
 pub type Verdict = clean | interrupted | corrupt
 
 pub type Inspection {
+  pub readonly source: Source,
   pub readonly totals: Totals,
   pub readonly findings: List<Finding> = [],  // in the journal's order
   pub readonly record_count: Int = 0,
@@ -161,8 +162,8 @@ pub fn inspect(path: Path, max_gap: Milliseconds) -> Inspection
   }
 
   file = io.open(path)
-  var source = Source { opened: file_details.metadata_of(file) }
-  var input = file.reader(), inspection = Inspection { totals: Totals.new(max_gap) }
+  source = Source { opened: file_details.metadata_of(file) }
+  var input = file.reader(), inspection = Inspection { source, totals: Totals.new(max_gap) }
   loop {
     // A failure leaves the loop. Saying so shortens the search.
     invariant io.open never failed and file_details.metadata_of never failed
@@ -174,16 +175,16 @@ pub fn inspect(path: Path, max_gap: Milliseconds) -> Inspection
     }
 
     offset = input.position()
-    next = read_piece(edit input, edit source.seen) catch failure {
+    next = read_piece(edit input, edit inspection.source.seen) catch failure {
       if got_shorter(file, input, failure) { fail GotShorter { path: file.name } }
 
       // One that was emptied and filled again, as by cp, may be back to its full size by now.
-      if failure.reason is :busy { source.confirm(file) }
+      if failure.reason is :busy { inspection.source.confirm(file) }
       fail failure
     }
 
     piece = next else {
-      source.confirm(file)
+      inspection.source.confirm(file)
       return inspection
     }
 

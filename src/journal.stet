@@ -137,3 +137,28 @@ pub fn read_piece(edit input: io.Reader, edit seen: Fingerprint) -> Piece? fails
 
   :corrupt(Span { offset, size: input.position() - offset })
 }
+
+// Whether there's an intact record anywhere in the file, which makes it a journal.
+pub fn holds_record(file: io.File) -> Bool fails io.Error {
+  claim never uses files except [files.read]
+  claim fails == (io.Reader.fill failed)
+  claim every contents: List<u8> {
+    if succeeds and io.holds(file.name, contents) {
+      result == any at in 0..contents.size { starts_intact(contents[at..]) }
+    }
+  }
+
+  var input = file.reader(), seen = Fingerprint {}
+  while read_piece(edit input, edit seen) is some(piece) {
+    invariant every contents: List<u8> {
+      if io.holds(file.name, contents) {
+        input.position() <= contents.size
+          and every at in 0..input.position() { not starts_intact(contents[at..]) }
+      }
+    }
+
+    if piece is :intact(_) { return true }
+  }
+
+  false
+}

@@ -1101,7 +1101,8 @@ fn healthy_journal() -> List<u8> {
   ])
 }
 
-test "--output creates or replaces a file, whatever it's called or holds" with scenarios {
+test "--output creates or replaces a file that isn't a journal, whatever it's called"
+    with scenarios {
   report = """
     cycle        in (mAh)       out (mAh)  status
         1     1000.000000      990.000000  complete
@@ -1114,11 +1115,7 @@ test "--output creates or replaces a file, whatever it's called or holds" with s
   with_tool(() => {
     write_file("run.ccj", healthy_journal())
     write_file("reports/unrelated", "")
-    match each("missing", "a report", "a copy of the journal") {
-      "a report" => write_file(name, old_report())
-      "a copy of the journal" => write_file(name, healthy_journal())
-      else => {}
-    }
+    if each(false, true) { write_file(name, old_report()) }
 
     expect run_command("inspect run.ccj --output {name}") == CommandResult { exit_code: 0 }
     expect read_file(name) == "{report}\n"

@@ -51,6 +51,17 @@ pub fn Source.confirm(self, file: io.File) fails io.Error | GotShorter | Changed
   if held != @seen { fail Changed { path: file.name } }
 }
 
+// Whether `file`, under whatever name, is the journal that was read. Nothing says which file a pipe
+// was filled from, so any that holds just the same bytes may be that one.
+pub fn Source.may_be(self, file: io.File) -> Bool fails io.Error {
+  stat = file.stat()
+  if @opened.kind is not :pipe {
+    return stat.device == @opened.device and stat.inode == @opened.inode
+  }
+
+  stat.size == @seen.size and fingerprint_of(file, stat.size) == @seen
+}
+
 // The fingerprint of the file's first `size` bytes, or of as many as it has.
 fn fingerprint_of(file: io.File, size: Int) -> Fingerprint fails io.Error {
   var found = Fingerprint {}, at: Size = 0

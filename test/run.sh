@@ -152,6 +152,11 @@ echo old > other
 printf CCJ1 | expect_exit 1 "$PROGRAM" inspect /dev/stdin --output other
 expect_text other 'torn tail'
 
+# So is an empty one, if the empty journal didn't come through a pipe.
+: > other
+expect_exit 0 "$PROGRAM" inspect /dev/null --output other
+expect_text other 'Read 0 intact records'
+
 # What can't be replaced in one step is refused, and left as it was.
 mkfifo pipe
 for output in reports pipe /dev/stdout /dev/fd/3; do
