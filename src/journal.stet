@@ -4,7 +4,7 @@ import io
 import system
 import ./record {
   Record, decode, is_partly_written, is_plainly_unfinished, is_unfinished, record_size,
-  size_of_damage, starts_intact, starts_with_record,
+  size_of_damage, start_marker, starts_intact, starts_with_record,
 }
 import ./source { Fingerprint }
 
@@ -148,8 +148,8 @@ pub fn holds_record(file: io.File) -> Bool fails io.Error {
     }
   }
 
-  var input = file.reader(), seen = Fingerprint {}
-  while read_piece(edit input, edit seen) is some(piece) {
+  var input = file.reader()
+  while input.fill(record_size) >= record_size {
     invariant every contents: List<u8> {
       if io.holds(file.name, contents) {
         input.position() <= contents.size
@@ -157,7 +157,8 @@ pub fn holds_record(file: io.File) -> Bool fails io.Error {
       }
     }
 
-    if piece is :intact(_) { return true }
+    if decode(input.buffered()) is not none { return true }
+    input.skip(1 + input.buffered()[1..].find_or_end(start_marker[0]))
   }
 
   false

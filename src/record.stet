@@ -19,7 +19,7 @@ pub const record_size = 28
 
 const checksum_offset = 22
 const end_marker_offset = 26
-const start_marker: [u8; 4] = ['C', 'C', 'J', '1']
+pub const start_marker: [u8; 4] = ['C', 'C', 'J', '1']
 const end_marker: [u8; 2] = ['\r', '\n']
 
 pub type Milliseconds = Int where 0 <= it < 1 << 48
