@@ -1435,6 +1435,7 @@ test "what's saved is what would be printed" (steps: List<Step>, lost_bytes: u8)
 }
 
 test "a kill, a power cut or a failing disk leaves the old report or the new one" with scenarios {
+  set_time_limit(120s)
   command = each_reporting_command()
   has_old_report = each(true, false)
   with_tool(() => {
