@@ -19,6 +19,8 @@ That prints:
 The kinds of sample are `clean`, `torn`, `corrupt` and `restart`.
 
 ## Reading the report
+Cycles are listed in the journal's order, and a number that comes back after another gets a new row. An empty file is a clean journal with no cycles.
+
 - **complete**: nothing was found wrong in the cycle, and the next one followed it.
 - **INCOMPLETE**: some of its charge may be missing, so don't compare it with other cycles. The totals cover what could be read. A break between two cycles marks both.
 - **open**: it's the last cycle, and a journal doesn't say whether that one finished.
@@ -95,7 +97,9 @@ REPORT is created, or replaced without asking. Unlike the shell's `>`, this leav
 
 **A journal is refused as REPORT.** The exit code is 2, and nothing is changed. That covers:
 - any file that holds an intact record anywhere, however damaged, and any that can't be read to find out.
-- the journal that's being read, whatever it holds, through any link and after any rename. If it arrives through a pipe, that's any file with just the same bytes.
+- the journal that's being read, whatever it holds, through any link and after any rename. If it arrives through a pipe, that's any file with just the same bytes. One with no intact record that was only partly piped in can't be recognized.
+
+A printed report goes wherever the shell sends it, even onto the journal itself, as with `inspect FILE >> FILE`.
 
 REPORT is looked at before the save, and again just before the new report takes its name. A journal that another program puts there in the instant between that look and the rename would still be lost.
 
@@ -117,7 +121,7 @@ A journal is a series of 28-byte records, with no header and no end-of-run mark.
 A **torn tail** is at most one record's worth of bytes at the very end, which begin as an intact record does and stop early. As much of the checksum and the markers as was written has to be right. The unwritten part, even all of it, may read as zeros. Right after corruption, it also needs its whole start marker. Any other bytes that aren't an intact record are **corruption**.
 
 ### A journal that changes during the read
-A journal may be inspected during a run. A record that's still being written then shows as a torn tail. It may also be renamed.
+A journal may be inspected during a run, and is read up to the size that it had when it was opened. A record that's still being written then shows as a torn tail. It may also be renamed.
 
 If, when the read ends, the file no longer holds the bytes that were read, there's no report and REPORT is left alone. The exit code is 2, and the message says "it changed while it was being read", or "it got shorter while it was being read". To find out, a journal whose size or times have changed is read a second time, and compared by a 64-bit checksum.
 
