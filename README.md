@@ -19,7 +19,7 @@ That prints:
 The kinds of sample are `clean`, `torn`, `corrupt` and `restart`.
 
 ## Reading the report
-Cycles are listed in the journal's order, and a number that comes back after another gets a new row. An empty file is a clean journal with no cycles.
+Cycles are listed in the journal's order, and a number that comes back after another gets a new row. An empty file is a clean journal with no cycles, and its report replaces REPORT like any other.
 
 - **complete**: nothing was found wrong in the cycle, and the next one followed it.
 - **INCOMPLETE**: some of its charge may be missing, so don't compare it with other cycles. The totals cover what could be read. A break between two cycles marks both.
@@ -53,7 +53,7 @@ Every run starts at cycle 0 or 1, so the first intact record's cycle number is c
 
 Two more losses can't be seen, and can leave a cycle "complete" with too little charge:
 - **A restart into a new file during cycle 0 or 1.** The new file looks like the start of a run.
-- **A counter that sticks.** No time seems to pass between its records, so no charge is counted there.
+- **A counter that sticks.** No time seems to pass between its records, so no charge is counted there. That can give a false end of life.
 
 ## The cell's life
 `cellj life tmp/run.ccj` reads a journal as `inspect` does, with the same `--max-gap`, errors and exit codes. Its report has two more columns and two more lines:
@@ -81,6 +81,8 @@ Only complete cycles after the baseline's row are judged, in the journal's order
 | `not reached by cycle 9.` | Neither of those, and 9 is the last complete cycle |
 | `unknown.` | There's no baseline |
 
+A trickle of charge can become the baseline, and `--baseline` is the way around that. The last two lines may name a cycle number that several rows have.
+
 For plotting, `life FILE --csv` prints only a heading and the rows. The findings, the summary and the last two lines go to standard error. A cycle's reasons are separated by semicolons.
 
     cycle,in_mah,out_mah,efficiency_percent,retention_percent,status,reasons
@@ -93,7 +95,7 @@ For plotting, `life FILE --csv` prints only a heading and the rows. The findings
 
     tmp/cellj life tmp/run.ccj --csv --output tmp/fade.csv
 
-REPORT is created, or replaced without asking. Unlike the shell's `>`, this leaves it alone if there's no report. It holds either what it held before or the whole new report, even after a kill or a power cut, though on a FAT or exFAT disk a power cut can lose both. If it can't be saved, the exit code is 2 and a message names it. No folder is created.
+REPORT is created, or replaced without asking. Unlike the shell's `>`, this leaves it alone if there's no report. It holds either what it held before or the whole new report, even after a kill or a power cut, though on a FAT or exFAT disk a power cut can lose both. If it can't be saved, the exit code is 2 and a message names it. No folder is created. If the last sync of a save fails, the exit code is 2, but REPORT may hold the whole new report.
 
 **A journal is refused as REPORT.** The exit code is 2, and nothing is changed. That covers:
 - any file that holds an intact record anywhere, however damaged, and any that can't be read to find out.
@@ -118,7 +120,7 @@ A journal is a series of 28-byte records, with no header and no end-of-run mark.
 | 22 | 4 | CRC-32 (as in zlib) of the 22 bytes before it |
 | 26 | 2 | The end marker, CR LF |
 
-A **torn tail** is at most one record's worth of bytes at the very end, which begin as an intact record does and stop early. As much of the checksum and the markers as was written has to be right. The unwritten part, even all of it, may read as zeros. Right after corruption, it also needs its whole start marker. Any other bytes that aren't an intact record are **corruption**.
+A **torn tail** is at most one record's worth of bytes at the very end, which begin as an intact record does and stop early. As much of the checksum and the markers as was written has to be right. The unwritten part, even all of it, may read as zeros. Right after corruption, it also needs its whole start marker. Any other bytes that aren't an intact record are **corruption**. A large loss just before the end can look like only a torn tail.
 
 ### A journal that changes during the read
 A journal may be inspected during a run, and is read up to the size that it had when it was opened. A record that's still being written then shows as a torn tail. It may also be renamed.
