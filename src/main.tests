@@ -6,23 +6,13 @@ import system
 import server/scenarios {
   CommandResult, main_host, read_file, read_file_bytes, run_command, write_file,
 }
-import ./record { Milliseconds, Record, decode, encode }
-import ./sample { Kind, write_sample }
+import ./record { Record, decode, encode }
+import ./scenes/journals {
+  DrawnCycle, Mishap, charging, cycle, drawn_journal, healthy_journal, journal_of,
+  journal_of_cycles, journal_with_gaps, sample_of, two_cycles,
+}
 
 fn with_tool(scene: fn()) { scenarios.run(main, autostart: false, scene) }
-
-// Each reading is a cycle number, a time in minutes and a current in milliamps.
-fn journal_of(readings: [(u32, Int, i32)]) -> List<u8> {
-  readings.flat_map(((cycle, minutes, milliamps)) => {
-    encode(Record { cycle, elapsed: minutes * 60_000, microamps: milliamps * 1000, microvolts: 0 })
-  })
-}
-
-// Two cycles. Each charges at 1 A for an hour, and then drains at 0.9 A for an hour.
-fn two_cycles() -> List<u8> {
-  first = journal_of([(1, 0, 1000), (1, 60, 1000), (1, 60, -900), (1, 120, -900)])
-  first + journal_of([(2, 120, 1000), (2, 180, 1000), (2, 180, -900), (2, 240, -900)])
-}
 
 // For the journals that are kept short by having up to five hours between readings.
 const slow_logging = "--max-gap 18000"
@@ -74,7 +64,13 @@ test "corruption in the middle" with scenarios {
 }
 
 test "a counter reset" with scenarios {
-  journal = journal_of([(1, 0, 600), (1, 30, 600), (1, 1, 600), (1, 11, 600), (2, 11, 600)])
+  journal = journal_of([
+    (1, 0m, 600_000),
+    (1, 30m, 600_000),
+    (1, 1m, 600_000),
+    (1, 11m, 600_000),
+    (2, 11m, 600_000),
+  ])
   report = """
     cycle        in (mAh)       out (mAh)  status
         1      400.000000        0.000000  INCOMPLETE: counter reset
@@ -95,13 +91,12 @@ test "a missing cycle" with scenarios {
     cycle number jump at byte 28: from 1 to 3
     Read 2 intact records. The run was interrupted, but no corruption was found.
     """
-  expect_report(journal_of([(1, 0, 600), (3, 300, 600)]), 1, report, slow_logging)
+  expect_report(journal_of([(1, 0m, 600_000), (3, 300m, 600_000)]), 1, report, slow_logging)
 }
 
 // Three cycles of the clean sample, less the bytes from `start` up to `end`.
 fn sample_without(start: Int, end: Int) -> List<u8> {
-  var journal = List<u8>()
-  write_sample(:clean, 3, bytes => journal.extend(bytes))
+  var journal = sample_of(:clean, 3)
   journal.remove_range(start, end)
   journal
 }
@@ -132,15 +127,8 @@ test "records missing from the start are a time gap" with scenarios {
   expect_report(sample_without(0, 11_200), 1, report)
 }
 
-// A cycle's records at these times, while it charges at 1.8 A, which is 0.5 mAh a second.
-fn charging(cycle: u32, times: [Milliseconds]) -> List<u8> {
-  times.flat_map(elapsed => encode(Record { cycle, elapsed, microamps: 1_800_000, microvolts: 0 }))
-}
-
 test "120 s isn't a time gap, and a millisecond more between two cycles marks both" with scenarios {
-  journal = charging(1, [0, 17_000, 137_000, 145_000])
-    + charging(2, [265_001, 275_000])
-    + charging(3, [285_000])
+  journal = charging(1, [0s, 17s, 137s, 145s]) + charging(2, [265.001s, 275s]) + charging(3, [285s])
   report = """
     cycle        in (mAh)       out (mAh)  status
         1       72.500000        0.000000  INCOMPLETE: time gap
@@ -154,12 +142,8 @@ test "120 s isn't a time gap, and a millisecond more between two cycles marks bo
 }
 
 test "a time gap comes after corruption and before a jump in the same place" with scenarios {
-  journal = concat([
-    charging(1, [0, 10_000]),
-    "xxxxx",
-    charging(4, [3_680_000, 3_690_000]),
-    charging(5, [3_700_000]),
-  ])
+  journal =
+    concat([charging(1, [0s, 10s]), "xxxxx", charging(4, [3680s, 3690s]), charging(5, [3700s])])
   report = """
     cycle        in (mAh)       out (mAh)  status
         1        5.000000        0.000000  INCOMPLETE: corruption, time gap, cycle number jump
@@ -184,13 +168,11 @@ test "a time gap before the first intact record is found behind corruption" with
     cycle number jump at byte 1: from 0 to 7
     Read 2 intact records. The journal is corrupt.
     """
-  expect_report(concat(["x", charging(7, [120_001, 130_001])]), 3, report)
+  expect_report(concat(["x", charging(7, [120.001s, 130.001s])]), 3, report)
 }
 
 test "a counter that falls is only a reset, and no time gap, wherever it lands" with scenarios {
-  journal = charging(1, [0, 70_000])
-    + charging(2, [160_000, 220_000, 200_000, 210_000])
-    + charging(3, [220_000])
+  journal = charging(1, [0s, 70s]) + charging(2, [160s, 220s, 200s, 210s]) + charging(3, [220s])
   report = """
     cycle        in (mAh)       out (mAh)  status
         1       57.500000        0.000000  complete
@@ -212,14 +194,12 @@ test "a time gap before the first record marks only the first cycle" with scenar
     time gap at byte 0: no readings from 0.000 s to 200.000 s
     Read 3 intact records. The run was interrupted, but no corruption was found.
     """
-  expect_report(charging(1, [200_000, 210_000]) + charging(2, [220_000]), 1, report)
+  expect_report(charging(1, [200s, 210s]) + charging(2, [220s]), 1, report)
 }
 
 // Three cycles, with no readings for 3,610 s in the second.
 fn journal_with_silence() -> List<u8> {
-  charging(1, [0, 10_000, 20_000])
-    + charging(2, [30_000, 70_000, 3_680_000, 3_690_000])
-    + charging(3, [3_700_000, 3_740_000])
+  charging(1, [0s, 10s, 20s]) + charging(2, [30s, 70s, 3680s, 3690s]) + charging(3, [3700s, 3740s])
 }
 
 test "charge is counted on each side of a time gap, and not across it" with scenarios {
@@ -248,11 +228,8 @@ test "--max-gap can allow a longer time between readings" with scenarios {
 }
 
 test "--max-gap can allow a shorter time, even while no current flows" with scenarios {
-  resting = [30_000, 70_000].flat_map(elapsed => {
-    encode(Record { cycle: 1, elapsed, microamps: 0, microvolts: 0 })
-  })
-
-  journal = charging(1, [10_000, 20_000]) + resting + charging(2, [74_000]) + charging(3, [84_000])
+  resting = journal_of([(1, 30s, 0), (1, 70s, 0)])
+  journal = charging(1, [10s, 20s]) + resting + charging(2, [74s]) + charging(3, [84s])
   report = """
     cycle        in (mAh)       out (mAh)  status
         1        7.500000        0.000000  INCOMPLETE: time gap
@@ -279,10 +256,9 @@ test "--max-gap takes only a whole number from 1 to 1000000" with scenarios {
 
 test "several kinds of finding, and every reason for each cycle" with scenarios {
   journal = concat([
-    journal_of([(6, 0, 600), (6, 10, 600), (7, 10, -600)]),
-    encode(Record { cycle: 7, elapsed: 606_007, microamps: -600_000, microvolts: 0 }),
+    journal_of([(6, 0m, 600_000), (6, 10m, 600_000), (7, 10m, -600_000), (7, 606.007s, -600_000)]),
     "x",
-    encode(Record { cycle: 1, elapsed: 45, microamps: 0, microvolts: 0 }),
+    journal_of([(1, 45ms, 0)]),
     "C",
   ])
   report = """
@@ -302,7 +278,7 @@ test "several kinds of finding, and every reason for each cycle" with scenarios 
 }
 
 test "a finished last record that fails its checksum isn't a torn tail" with scenarios {
-  var journal = journal_of([(1, 0, 600), (1, 10, 600)])
+  var journal = journal_of([(1, 0m, 600_000), (1, 10m, 600_000)])
   journal[42] ^= 1
   report = """
     cycle        in (mAh)       out (mAh)  status
@@ -379,7 +355,7 @@ test "a sample isn't written to a terminal" with scenarios {
 
 // Three cycles of 1,000 records, which is more than the reader takes in two reads.
 fn long_journal() -> List<u8> {
-  journal_of(List.filled_by(3000, minute => (u32(minute / 1000), minute, i32(600))))
+  journal_of(List.filled_by(3000, minute => (u32(minute / 1000), 1m * minute, i32(600_000))))
 }
 
 fn inspect_journal(journal: [u8]) -> CommandResult {
@@ -484,12 +460,6 @@ test "a journal got shorter wherever it's cut, and whichever read finds that" wi
   })
 }
 
-fn sample_of(kind: Kind) -> List<u8> {
-  var journal = List<u8>()
-  write_sample(kind, 5, bytes => journal.extend(bytes))
-  journal
-}
-
 // Writes over the journal in place, as dd does. It waits so that the disk's clock has moved on.
 fn overwrite_journal(contents: [u8]) {
   scenarios.wait(1s)
@@ -499,11 +469,11 @@ fn overwrite_journal(contents: [u8]) {
 const changed_message = "cellj: \"journal\": it changed while it was being read\n"
 
 test "a corrupt journal that's overwritten by another during the read isn't clean" with scenarios {
-  var other = sample_of(:clean)
+  var other = sample_of(:clean, 5)
   other[0] = 'X'
   command = "{each_reporting_command()} journal {each("", "--output report")}"
   with_tool(() => {
-    write_file("journal", sample_of(:corrupt))
+    write_file("journal", sample_of(:corrupt, 5))
     write_file("report", old_report())
     expect run_disturbed(command, first_read + 2, () => overwrite_journal(other))
       == CommandResult { exit_code: 2, stderr: changed_message }
@@ -581,53 +551,6 @@ test "whenever a journal is written, a report is of the bytes that it holds in t
   })
 }
 
-// What goes wrong after a cycle's first record, while no current flows.
-type Mishap =
-  | noise                     // five bytes that aren't a record
-  | reset(to: Milliseconds)   // the counter falls
-  | rest(time: Milliseconds)  // no readings, which is a time gap if it's too long
-
-// A cycle that charges for a time and then drains for a time. It does both at 360 A, so ten
-// milliseconds are one mAh.
-data Run {
-  number: u32,
-  charging: Milliseconds,
-  draining: Milliseconds,
-  mishaps: List<Mishap>,
-  pause: Milliseconds = 0,  // between the two
-}
-
-fn run(number: u32, charging: Milliseconds, draining: Milliseconds, mishaps: [Mishap] = []) -> Run {
-  Run { number, charging, draining, mishaps }
-}
-
-// Each cycle has nine records.
-fn journal_of_runs(runs: [Run]) -> List<u8> {
-  var journal = List<u8>(), elapsed = 0
-  for each_run in runs {
-    cycle = each_run.number
-    journal.extend(encode(Record { cycle, elapsed, microamps: 0, microvolts: 0 }))
-    for mishap in each_run.mishaps {
-      match mishap {
-        :noise => journal.extend("noise")
-        :reset(to) => elapsed = to
-        :rest(time) => elapsed += time
-      }
-    }
-
-    phases = [(360, 0, each_run.charging), (-360, each_run.pause, each_run.draining)]
-    for (amps, pause, time) in phases {
-      for (current, wait) in [(0, pause), (amps, 0), (amps, time), (0, 0)] {
-        elapsed += wait
-        microamps = i32(current * 1_000_000)
-        journal.extend(encode(Record { cycle, elapsed, microamps, microvolts: 0 }))
-      }
-    }
-  }
-
-  journal
-}
-
 fn expect_life(journal: [u8], exit_code: Int, report: Str, options: Str = "") {
   with_tool(() => {
     write_file("journal", journal)
@@ -638,13 +561,13 @@ fn expect_life(journal: [u8], exit_code: Int, report: Str, options: Str = "") {
 }
 
 test "interrupted cycles get no percentages, and don't look like a dead cell" with scenarios {
-  journal = journal_of_runs([
-    run(1, 10_000, 10_000),
-    run(2, 10_000, 9900),
-    Run { ..run(3, 10_000, 4500, [:reset(0)]), pause: 92 },
-    run(4, 10_000, 3000, [:rest(200_000)]),
-    run(5, 10_000, 2000, [:noise]),
-    run(6, 10_000, 1000),
+  journal = journal_of_cycles([
+    cycle(1, 10s, 10s),
+    cycle(2, 10s, 9.9s),
+    cycle(3, 10s, 4.5s, [:reset(0s)]),
+    cycle(4, 10s, 3s, [:rest(200s)]),
+    cycle(5, 10s, 2s, [:noise]),
+    cycle(6, 10s, 1s),
   ])
   report = """
     cycle        in (mAh)       out (mAh)  efficiency   retention  status
@@ -656,7 +579,7 @@ test "interrupted cycles get no percentages, and don't look like a dead cell" wi
         6     1000.000000      100.000000           -           -  INCOMPLETE: torn tail
 
     counter reset at byte 532: fell from 39.900 s to 0.000 s
-    time gap at byte 784: no readings from 14.592 s to 214.592 s
+    time gap at byte 784: no readings from 14.500 s to 214.500 s
     CORRUPTION at byte 1036: skipped 5 damaged bytes
     torn tail at byte 1517: ignored a partly written record of 5 bytes
     Read 54 intact records. The journal is corrupt.
@@ -676,26 +599,13 @@ test "with no baseline there's no retention" with scenarios {
     Baseline: none.
     End of life (80%): unknown.
     """
-  expect_life(journal_of_runs([run(1, 10_000, 0), run(2, 10_000, 9900)]), 0, report)
+  expect_life(journal_of_cycles([cycle(1, 10s, 0s), cycle(2, 10s, 9.9s)]), 0, report)
 }
 
 test "percentages come from the exact totals, and may overflow their columns" with scenarios {
-  // Each reading is a cycle number, a time in milliseconds and a current in microamps.
-  readings: List<(u32, Milliseconds, i32)> = [
-    (1, 0, 3),
-    (1, 1, 3),
-    (1, 1, -1),
-    (1, 2, -1),
-    (2, 2, 1),
-    (2, 3, 1),
-    (2, 3, -3600),
-    (2, 4, -3600),
-    (3, 4, 0),
-  ]
-  journal = readings.flat_map(((cycle, elapsed, microamps)) => {
-    encode(Record { cycle, elapsed, microamps, microvolts: 0 })
-  })
-
+  journal = journal_of([(1, 0ms, 3), (1, 1ms, 3), (1, 1ms, -1), (1, 2ms, -1)])
+    + journal_of([(2, 2ms, 1), (2, 3ms, 1), (2, 3ms, -3600), (2, 4ms, -3600)])
+    + journal_of([(3, 4ms, 0)])
   report = """
     cycle        in (mAh)       out (mAh)  efficiency   retention  status
         1        0.000000        0.000000     33.333%      0.028%  complete
@@ -729,18 +639,18 @@ test "life has the same errors as inspect" with scenarios {
 }
 
 test "a cell that dips, reaches exactly 80% and then dies" with scenarios {
-  journal = journal_of_runs([
-    run(1, 11_000, 9500),
-    run(2, 10_100, 10_000),
-    run(3, 10_000, 9900),
-    run(4, 8000, 7900),
-    run(5, 7900, 7800),
-    run(6, 8100, 8000),
-    run(7, 8100, 7999),
-    run(8, 7900, 7800),
-    run(9, 7100, 7000),
-    run(10, 8300, 8200),
-    run(11, 8000, 3000),
+  journal = journal_of_cycles([
+    cycle(1, 11s, 9.5s),
+    cycle(2, 10.1s, 10s),
+    cycle(3, 10s, 9.9s),
+    cycle(4, 8s, 7.9s),
+    cycle(5, 7.9s, 7.8s),
+    cycle(6, 8.1s, 8s),
+    cycle(7, 8.1s, 7.999s),
+    cycle(8, 7.9s, 7.8s),
+    cycle(9, 7.1s, 7s),
+    cycle(10, 8.3s, 8.2s),
+    cycle(11, 8s, 3s),
   ])
   report = """
     cycle        in (mAh)       out (mAh)  efficiency   retention  status
@@ -764,16 +674,16 @@ test "a cell that dips, reaches exactly 80% and then dies" with scenarios {
 }
 
 test "incomplete cycles are passed over on the way to the end of life" with scenarios {
-  journal = journal_of_runs([
-    run(1, 12_500, 12_000, [:noise]),
-    run(2, 10_000, 10_000),
-    run(3, 9100, 9000, [:rest(31_136)]),
-    run(4, 8600, 4000, [:reset(104)]),
-    run(5, 7900, 7800),
-    run(6, 9600, 9500, [:noise]),
-    run(7, 7700, 7600),
-    run(8, 7500, 0),
-    run(9, 7000, 6900),
+  journal = journal_of_cycles([
+    cycle(1, 12.5s, 12s, [:noise]),
+    cycle(2, 10s, 10s),
+    cycle(3, 9.1s, 9s, [:rest(30s)]),    // This is too short to be a time gap.
+    cycle(4, 8.6s, 4s, [:reset(0.1s)]),  // A counter needn't fall all the way to zero.
+    cycle(5, 7.9s, 7.8s),
+    cycle(6, 9.6s, 9.5s, [:noise]),
+    cycle(7, 7.7s, 7.6s),
+    cycle(8, 7.5s, 0s),
+    cycle(9, 7s, 6.9s),
   ])
   report = """
     cycle        in (mAh)       out (mAh)  efficiency   retention  status
@@ -788,7 +698,7 @@ test "incomplete cycles are passed over on the way to the end of life" with scen
         9      700.000000      690.000000           -           -  open: the journal ends in this cycle
 
     CORRUPTION at byte 28: skipped 5 damaged bytes
-    counter reset at byte 789: fell from 93.736 s to 0.104 s
+    counter reset at byte 789: fell from 92.600 s to 0.100 s
     CORRUPTION at byte 1293: skipped 5 damaged bytes
     Read 81 intact records. The journal is corrupt.
     Baseline: cycle 2, 1000.000000 mAh.
@@ -798,17 +708,17 @@ test "incomplete cycles are passed over on the way to the end of life" with scen
 }
 
 test "a tie for the baseline, and an end that isn't confirmed" with scenarios {
-  journal = journal_of_runs([
-    run(0, 5000, 0),
-    run(1, 0, 3000),
-    run(2, 10_000, 9600),
-    run(3, 10_000, 9600),
-    run(4, 6400, 6370),
-    run(5, 10_000, 9500),
-    run(6, 10_600, 10_560),
-    run(7, 7700, 7600),
-    run(8, 7600, 7500),
-    run(9, 7500, 7400),
+  journal = journal_of_cycles([
+    cycle(0, 5s, 0s),
+    cycle(1, 0s, 3s),
+    cycle(2, 10s, 9.6s),
+    cycle(3, 10s, 9.6s),
+    cycle(4, 6.4s, 6.37s),
+    cycle(5, 10s, 9.5s),
+    cycle(6, 10.6s, 10.56s),
+    cycle(7, 7.7s, 7.6s),
+    cycle(8, 7.6s, 7.5s),
+    cycle(9, 7.5s, 7.4s),
   ])
   report = """
     cycle        in (mAh)       out (mAh)  efficiency   retention  status
@@ -832,7 +742,11 @@ test "a tie for the baseline, and an end that isn't confirmed" with scenarios {
 
 test "--end-at takes only a whole number from 1 to 99" with scenarios {
   with_tool(() => {
-    write_file("journal", journal_of_runs([run(1, 100, 100), run(2, 100, 50), run(3, 0, 0)]))
+    write_file("journal", journal_of_cycles([
+      cycle(1, 0.1s, 0.1s),
+      cycle(2, 0.1s, 0.05s),
+      cycle(3, 0s, 0s),
+    ]))
     expect run_command("life journal --end-at 1").stdout
       .ends_with("End of life (1%): not reached by cycle 2.\n")
     expect run_command("life journal --end-at 99").stdout
@@ -846,15 +760,15 @@ test "--end-at takes only a whole number from 1 to 99" with scenarios {
 }
 
 test "every option at once" with scenarios {
-  journal = journal_of_runs([
-    run(1, 10_000, 5000),
-    run(2, 10_000, 6000),
-    run(3, 10_000, 7000),
-    run(4, 10_000, 8000, [:rest(200_000)]),
-    run(5, 7300, 7199),
-    run(6, 7200, 7100),
-    run(7, 7100, 7000),
-    run(8, 7000, 1000),
+  journal = journal_of_cycles([
+    cycle(1, 10s, 5s),
+    cycle(2, 10s, 6s),
+    cycle(3, 10s, 7s),
+    cycle(4, 10s, 8s, [:rest(200s)]),
+    cycle(5, 7.3s, 7.199s),
+    cycle(6, 7.2s, 7.1s),
+    cycle(7, 7.1s, 7s),
+    cycle(8, 7s, 1s),
   ])
   report = """
     cycle        in (mAh)       out (mAh)  efficiency   retention  status
@@ -883,13 +797,13 @@ fn expect_bad_baseline(journal: [u8], number: Int, message: Str) {
 }
 
 test "--baseline refuses a number that two rows have" with scenarios {
-  journal = journal_of_runs([
-    run(1, 10_000, 10_000),
-    run(2, 10_000, 9900),
-    run(3, 10_000, 9800),
-    run(1, 10_000, 9700, [:reset(0)]),
-    run(2, 10_000, 9600),
-    run(3, 10_000, 9500),
+  journal = journal_of_cycles([
+    cycle(1, 10s, 10s),
+    cycle(2, 10s, 9.9s),
+    cycle(3, 10s, 9.8s),
+    cycle(1, 10s, 9.7s, [:reset(0s)]),
+    cycle(2, 10s, 9.6s),
+    cycle(3, 10s, 9.5s),
   ])
 
   // Both rows of cycle 2 are complete, one of cycle 1 is, and neither of cycle 3.
@@ -897,7 +811,8 @@ test "--baseline refuses a number that two rows have" with scenarios {
 }
 
 test "--baseline says why a cycle can't be used, even in a corrupt journal" with scenarios {
-  journal = journal_of_runs([run(0, 100, 0), run(1, 100, 0, [:noise]), run(2, 100, 100)])
+  journal =
+    journal_of_cycles([cycle(0, 0.1s, 0s), cycle(1, 0.1s, 0s, [:noise]), cycle(2, 0.1s, 0.1s)])
   (number, message) = each(
     (0, "that cycle gave out no charge"),
     (1, "that cycle isn't complete"),
@@ -909,11 +824,11 @@ test "--baseline says why a cycle can't be used, even in a corrupt journal" with
 
 test "a journal that begins partway through a run doesn't call its first cycle complete"
     with scenarios {
-  journal = journal_of_runs([
-    run(3, 0, 5000),
-    run(4, 20_000, 19_900),
-    run(5, 19_900, 19_800),
-    run(6, 19_800, 19_700),
+  journal = journal_of_cycles([
+    cycle(3, 0s, 5s),
+    cycle(4, 20s, 19.9s),
+    cycle(5, 19.9s, 19.8s),
+    cycle(6, 19.8s, 19.7s),
   ])
   report = """
     cycle        in (mAh)       out (mAh)  efficiency   retention  status
@@ -931,11 +846,7 @@ test "a journal that begins partway through a run doesn't call its first cycle c
 }
 
 test "a jump before the first record comes after corruption and a time gap" with scenarios {
-  readings: List<(u32, Milliseconds)> = [(2, 200_000), (2, 201_000), (3, 202_000)]
-  records = readings.flat_map(((cycle, elapsed)) => {
-    encode(Record { cycle, elapsed, microamps: 360_000_000, microvolts: 0 })
-  })
-
+  records = journal_of([(2, 200s, 360_000_000), (2, 201s, 360_000_000), (3, 202s, 360_000_000)])
   report = """
     cycle        in (mAh)       out (mAh)  status
         2      150.000000        0.000000  INCOMPLETE: corruption, time gap, cycle number jump
@@ -951,13 +862,13 @@ test "a jump before the first record comes after corruption and a time gap" with
 
 test "--baseline refuses the first cycle of a journal that begins after cycle 1" with scenarios {
   journal =
-    journal_of_runs([run(2, 20_000, 19_900), run(3, 19_900, 19_800), run(4, 19_800, 19_700)])
+    journal_of_cycles([cycle(2, 20s, 19.9s), cycle(3, 19.9s, 19.8s), cycle(4, 19.8s, 19.7s)])
   expect_bad_baseline(journal, 2, "that cycle isn't complete")
 }
 
 test "--baseline takes only a cycle number" with scenarios {
   with_tool(() => {
-    write_file("journal", journal_of_runs([run(0, 100, 100), run(1, 100, 100)]))
+    write_file("journal", journal_of_cycles([cycle(0, 0.1s, 0.1s), cycle(1, 0.1s, 0.1s)]))
     expect run_command("life journal --baseline 0").exit_code == 0
     for value in ["-1", "4294967296", "0.0", "first", ""] {
       result = run_command("life journal --baseline {value}")
@@ -976,12 +887,12 @@ fn expect_csv(journal: [u8], exit_code: Int, rows: Str, rest: Str) {
 }
 
 test "--csv prints only the rows, and the rest goes to standard error" with scenarios {
-  journal = journal_of_runs([
-    run(1, 10_000, 9980),
-    run(2, 0, 9000),
-    run(3, 10_000, 4500, [:noise, :reset(0)]),
-    run(4, 9900, 9850),
-    run(5, 9800, 2000),
+  journal = journal_of_cycles([
+    cycle(1, 10s, 9.98s),
+    cycle(2, 0s, 9s),
+    cycle(3, 10s, 4.5s, [:noise, :reset(0s)]),
+    cycle(4, 9.9s, 9.85s),
+    cycle(5, 9.8s, 2s),
   ])
   rows = """
     cycle,in_mah,out_mah,efficiency_percent,retention_percent,status,reasons
@@ -1013,7 +924,7 @@ test "--csv prints its heading even with no cycles" with scenarios {
 
 test "--csv loses no finding, however many there are" with scenarios {
   gap_count = each(999, 1000, 1001, 2500)
-  journal = charging(1, List.filled_by(gap_count + 1, n => Milliseconds(n * 200_000)))
+  journal = journal_with_gaps(gap_count)
   with_tool(() => {
     write_file("journal", journal)
     rest = run_command("inspect journal").stdout.cut_text("\n\n").1 else panic("no table")
@@ -1022,9 +933,6 @@ test "--csv loses no finding, however many there are" with scenarios {
       == "{rest}Baseline: none.\nEnd of life (80%): unknown.\n"
   })
 }
-
-type ShortTime = Int where 0 <= it <= 9
-data Step { skip: ShortTime, charging: ShortTime, draining: ShortTime, mishap: Mishap? }
 
 // Rebuilds a row of inspect's table from a line of --csv.
 fn row_from_csv(line: Str) -> Text {
@@ -1044,27 +952,10 @@ fn row_from_csv(line: Str) -> Text {
   "{cycle.pad_start(5)}  {charge_in.pad_start(14)}  {charge_out.pad_start(14)}  {words}"
 }
 
-fn journal_of_steps(steps: [Step], lost_bytes: u8) -> List<u8> {
-  var runs = List<Run>(), number: u32 = 0
-  for step in steps.first_items(12) {
-    number += if step.skip == 9 { 2 } else { 1 }
-    mishaps: List<Mishap> = match step.mishap {
-      some(:reset(_)) => [:reset(0)]
-      some(:rest(time)) => [:rest(time % 4000)]
-      some(:noise) => [:noise]
-      none => []
-    }
-
-    runs.push(run(number, step.charging, step.draining, mishaps))
-  }
-
-  journal = journal_of_runs(runs)
-  journal[..max(journal.size - lost_bytes, 0)]
-}
-
-test "both forms of life agree with inspect" (steps: List<Step>, lost_bytes: u8) with scenarios {
+test "both forms of life agree with inspect" (cycles: List<DrawnCycle>, lost_bytes: u8)
+    with scenarios {
   with_tool(() => {
-    write_file("journal", journal_of_steps(steps, lost_bytes))
+    write_file("journal", drawn_journal(cycles, lost_bytes))
     inspected = run_command("inspect journal --max-gap 2")
     lines = inspected.stdout.lines()
     table_size = lines.find("") else 0
@@ -1092,14 +983,6 @@ test "both forms of life agree with inspect" (steps: List<Step>, lost_bytes: u8)
 
 // It's longer than the reports that replace it, so that any of it that's left would show.
 fn old_report() -> Text { "yesterday's report\n".repeat(40) }
-
-fn healthy_journal() -> List<u8> {
-  journal_of_runs([
-    Run { ..run(1, 10_000, 9900), pause: 68 },
-    Run { ..run(2, 10_000, 9800), pause: 106 },
-    run(3, 5000, 0, [:rest(25_782)]),
-  ])
-}
 
 test "--output creates or replaces a file that isn't a journal, whatever it's called"
     with scenarios {
@@ -1186,16 +1069,16 @@ fn other_journal_refusal(name: Str) -> CommandResult {
 
 test "--output doesn't replace another journal, as in inspect --output *.ccj" with scenarios {
   with_tool(() => {
-    write_file("a.ccj", troubled_journal(:rest(0)))
+    write_file("a.ccj", two_cycles())
     write_file("b.ccj", healthy_journal())
     expect run_command("{each_reporting_command()} --output a.ccj b.ccj")
       == other_journal_refusal("a.ccj")
-    expect read_file_bytes("a.ccj") == troubled_journal(:rest(0))
+    expect read_file_bytes("a.ccj") == two_cycles()
   })
 }
 
 test "one intact record among noise makes REPORT a journal" with scenarios {
-  damaged = concat(["noise at the start\n", charging(1, [0]), "and more noise"])
+  damaged = concat(["noise at the start\n", charging(1, [0s]), "and more noise"])
   with_tool(() => {
     write_file("run.ccj", healthy_journal())
     write_file("old.dat", damaged)
@@ -1354,11 +1237,11 @@ test "sample doesn't take --output" with scenarios {
 
 // Four cycles, with this mishap in the second.
 fn troubled_journal(mishap: Mishap) -> List<u8> {
-  journal_of_runs([
-    run(1, 10_000, 10_000),
-    run(2, 10_000, 4500, [mishap]),
-    Run { ..run(3, 10_000, 9000), pause: 21_036 },
-    run(4, 2000, 0, [:rest(8)]),
+  journal_of_cycles([
+    cycle(1, 10s, 10s),
+    cycle(2, 10s, 4.5s, [mishap]),
+    cycle(3, 10s, 9s),
+    cycle(4, 2s, 0s),
   ])
 }
 
@@ -1376,7 +1259,7 @@ test "an interrupted journal's life is saved like any other" with scenarios {
     End of life (95%): not confirmed. Below it since cycle 3.
     """
   with_tool(() => {
-    write_file("run.ccj", troubled_journal(:reset(0)))
+    write_file("run.ccj", troubled_journal(:reset(0s)))
     write_file("reports/life.txt", old_report())
     expect run_command("life run.ccj --end-at 95 --output reports/life.txt")
       == CommandResult { exit_code: 1 }
@@ -1409,7 +1292,7 @@ test "--csv saves only the rows, and the rest still goes to standard error" with
 
 test "a --baseline that can't be used leaves the old report" with scenarios {
   with_tool(() => {
-    write_file("run.ccj", troubled_journal(:reset(0)))
+    write_file("run.ccj", troubled_journal(:reset(0s)))
     write_file("report.txt", old_report())
     for name in ["report.txt", "new.txt"] {
       expect run_command("life run.ccj --baseline 2 --output {name} {each("", "--csv")}")
@@ -1420,9 +1303,10 @@ test "a --baseline that can't be used leaves the old report" with scenarios {
   })
 }
 
-test "what's saved is what would be printed" (steps: List<Step>, lost_bytes: u8) with scenarios {
+test "what's saved is what would be printed" (cycles: List<DrawnCycle>, lost_bytes: u8)
+    with scenarios {
   with_tool(() => {
-    write_file("journal", journal_of_steps(steps, lost_bytes))
+    write_file("journal", drawn_journal(cycles, lost_bytes))
     for command in ["inspect", "life --end-at 50", "life --csv", "life --baseline 2"] {
       write_file("report", old_report())
       printed = run_command("{command} journal --max-gap 2")
@@ -1457,7 +1341,7 @@ test "two runs that save to one file leave one whole report" with scenarios {
 test "whichever file operation fails, the report is whole and the journal unchanged"
     with scenarios {
   // Its report takes more than one write.
-  journal = charging(1, List.filled_by(2500, n => Milliseconds(n * 200_000)))
+  journal = journal_with_gaps(2500)
   output = each("report", "journal")
   with_tool(() => {
     printed = inspect_journal(journal)
