@@ -7,24 +7,19 @@ import server/scenarios {
   CommandResult, main_host, read_file, read_file_bytes, run_command, write_file,
 }
 import ./record { Record, decode, encode }
+import ./scenes/commands {
+  each_reporting_command, error_exit, expect_output, expect_values_refused, inspect_journal,
+  old_report,
+}
 import ./scenes/journals {
   DrawnCycle, Mishap, charging, cycle, drawn_journal, healthy_journal, journal_of,
   journal_of_cycles, journal_with_gaps, sample_of, two_cycles,
 }
 
-fn with_tool(scene: fn()) { scenarios.run(main, autostart: false, scene) }
+pub fn with_tool(scene: fn()) { scenarios.run(main, autostart: false, scene) }
 
 // For the journals that are kept short by having up to five hours between readings.
 const slow_logging = "--max-gap 18000"
-
-fn expect_report(journal: [u8], exit_code: Int, report: Str, options: Str = "") {
-  with_tool(() => {
-    write_file("journal", journal)
-    expect run_command("inspect journal {options}")
-      == CommandResult { exit_code, stdout: "{report}\n" }
-    expect read_file_bytes("journal") is some(after) and after == journal
-  })
-}
 
 test "a clean journal" with scenarios {
   report = """
@@ -34,7 +29,7 @@ test "a clean journal" with scenarios {
 
     Read 8 intact records. No damage or resets found.
     """
-  expect_report(two_cycles(), 0, report, slow_logging)
+  expect_output(two_cycles(), "inspect journal {slow_logging}", 0, report)
 }
 
 test "a torn tail" with scenarios {
@@ -46,7 +41,7 @@ test "a torn tail" with scenarios {
     torn tail at byte 196: ignored a partly written record of 14 bytes
     Read 7 intact records. The run was interrupted, but no corruption was found.
     """
-  expect_report(two_cycles()[..210], 1, report, slow_logging)
+  expect_output(two_cycles()[..210], "inspect journal {slow_logging}", 1, report)
 }
 
 test "corruption in the middle" with scenarios {
@@ -60,7 +55,7 @@ test "corruption in the middle" with scenarios {
     CORRUPTION at byte 28: skipped 28 damaged bytes
     Read 7 intact records. The journal is corrupt.
     """
-  expect_report(journal, 3, report, slow_logging)
+  expect_output(journal, "inspect journal {slow_logging}", 3, report)
 }
 
 test "a counter reset" with scenarios {
@@ -79,7 +74,7 @@ test "a counter reset" with scenarios {
     counter reset at byte 56: fell from 1800.000 s to 60.000 s
     Read 5 intact records. The run was interrupted, but no corruption was found.
     """
-  expect_report(journal, 1, report, slow_logging)
+  expect_output(journal, "inspect journal {slow_logging}", 1, report)
 }
 
 test "a missing cycle" with scenarios {
@@ -91,7 +86,12 @@ test "a missing cycle" with scenarios {
     cycle number jump at byte 28: from 1 to 3
     Read 2 intact records. The run was interrupted, but no corruption was found.
     """
-  expect_report(journal_of([(1, 0m, 600_000), (3, 300m, 600_000)]), 1, report, slow_logging)
+  expect_output(
+    journal_of([(1, 0m, 600_000), (3, 300m, 600_000)]),
+    "inspect journal {slow_logging}",
+    1,
+    report,
+  )
 }
 
 // Three cycles of the clean sample, less the bytes from `start` up to `end`.
@@ -111,7 +111,7 @@ test "an hour of records missing from the middle is a time gap" with scenarios {
     time gap at byte 84000: no readings from 29990.000 s to 33600.000 s
     Read 4,695 intact records. The run was interrupted, but no corruption was found.
     """
-  expect_report(sample_without(84_000, 94_080), 1, report)
+  expect_output(sample_without(84_000, 94_080), "inspect journal", 1, report)
 }
 
 test "records missing from the start are a time gap" with scenarios {
@@ -124,7 +124,7 @@ test "records missing from the start are a time gap" with scenarios {
     time gap at byte 0: no readings from 0.000 s to 4000.000 s
     Read 4,655 intact records. The run was interrupted, but no corruption was found.
     """
-  expect_report(sample_without(0, 11_200), 1, report)
+  expect_output(sample_without(0, 11_200), "inspect journal", 1, report)
 }
 
 test "120 s isn't a time gap, and a millisecond more between two cycles marks both" with scenarios {
@@ -138,7 +138,7 @@ test "120 s isn't a time gap, and a millisecond more between two cycles marks bo
     time gap at byte 112: no readings from 145.000 s to 265.001 s
     Read 7 intact records. The run was interrupted, but no corruption was found.
     """
-  expect_report(journal, 1, report)
+  expect_output(journal, "inspect journal", 1, report)
 }
 
 test "a time gap comes after corruption and before a jump in the same place" with scenarios {
@@ -155,20 +155,7 @@ test "a time gap comes after corruption and before a jump in the same place" wit
     cycle number jump at byte 61: from 1 to 4
     Read 5 intact records. The journal is corrupt.
     """
-  expect_report(journal, 3, report)
-}
-
-test "a time gap before the first intact record is found behind corruption" with scenarios {
-  report = """
-    cycle        in (mAh)       out (mAh)  status
-        7        5.000000        0.000000  INCOMPLETE: corruption, time gap, cycle number jump
-
-    CORRUPTION at byte 0: skipped 1 damaged byte
-    time gap at byte 1: no readings from 0.000 s to 120.001 s
-    cycle number jump at byte 1: from 0 to 7
-    Read 2 intact records. The journal is corrupt.
-    """
-  expect_report(concat(["x", charging(7, [120.001s, 130.001s])]), 3, report)
+  expect_output(journal, "inspect journal", 3, report)
 }
 
 test "a counter that falls is only a reset, and no time gap, wherever it lands" with scenarios {
@@ -182,7 +169,7 @@ test "a counter that falls is only a reset, and no time gap, wherever it lands" 
     counter reset at byte 112: fell from 220.000 s to 200.000 s
     Read 7 intact records. The run was interrupted, but no corruption was found.
     """
-  expect_report(journal, 1, report)
+  expect_output(journal, "inspect journal", 1, report)
 }
 
 test "a time gap before the first record marks only the first cycle" with scenarios {
@@ -194,7 +181,7 @@ test "a time gap before the first record marks only the first cycle" with scenar
     time gap at byte 0: no readings from 0.000 s to 200.000 s
     Read 3 intact records. The run was interrupted, but no corruption was found.
     """
-  expect_report(charging(1, [200s, 210s]) + charging(2, [220s]), 1, report)
+  expect_output(charging(1, [200s, 210s]) + charging(2, [220s]), "inspect journal", 1, report)
 }
 
 // Three cycles, with no readings for 3,610 s in the second.
@@ -212,7 +199,7 @@ test "charge is counted on each side of a time gap, and not across it" with scen
     time gap at byte 140: no readings from 70.000 s to 3680.000 s
     Read 9 intact records. The run was interrupted, but no corruption was found.
     """
-  expect_report(journal_with_silence(), 1, report)
+  expect_output(journal_with_silence(), "inspect journal", 1, report)
 }
 
 test "--max-gap can allow a longer time between readings" with scenarios {
@@ -224,7 +211,12 @@ test "--max-gap can allow a longer time between readings" with scenarios {
 
     Read 9 intact records. No damage or resets found.
     """
-  expect_report(journal_with_silence(), 0, report, "--max-gap {each(3610, 1_000_000)}")
+  expect_output(
+    journal_with_silence(),
+    "inspect journal --max-gap {each(3610, 1_000_000)}",
+    0,
+    report,
+  )
 }
 
 test "--max-gap can allow a shorter time, even while no current flows" with scenarios {
@@ -239,18 +231,15 @@ test "--max-gap can allow a shorter time, even while no current flows" with scen
     time gap at byte 84: no readings from 30.000 s to 70.000 s
     Read 6 intact records. The run was interrupted, but no corruption was found.
     """
-  expect_report(journal, 1, report, "--max-gap 10")
+  expect_output(journal, "inspect journal --max-gap 10", 1, report)
 }
 
 test "--max-gap takes only a whole number from 1 to 1000000" with scenarios {
   with_tool(() => {
     write_file("journal", "")
     expect run_command("inspect journal --max-gap 1").exit_code == 0
-    for value in ["0", "1000001", "-1", "1.5", "1e3", "2m", "-x", "99999999999999999999", ""] {
-      result = run_command("inspect journal --max-gap {value}")
-      expect result.exit_code == 2 and result.stdout == ""
-      expect result.stderr.starts_with("cellj: --max-gap")
-    }
+    values = ["0", "1000001", "-1", "1.5", "1e3", "2m", "-x", "99999999999999999999", ""]
+    expect_values_refused("inspect journal", "--max-gap", values)
   })
 }
 
@@ -274,7 +263,7 @@ test "several kinds of finding, and every reason for each cycle" with scenarios 
     torn tail at byte 141: ignored a partly written record of 1 byte
     Read 5 intact records. The journal is corrupt.
     """
-  expect_report(journal, 3, report, slow_logging)
+  expect_output(journal, "inspect journal {slow_logging}", 3, report)
 }
 
 test "a finished last record that fails its checksum isn't a torn tail" with scenarios {
@@ -287,7 +276,7 @@ test "a finished last record that fails its checksum isn't a torn tail" with sce
     CORRUPTION at byte 28: skipped 28 damaged bytes
     Read 1 intact record. The journal is corrupt.
     """
-  expect_report(journal, 3, report, slow_logging)
+  expect_output(journal, "inspect journal {slow_logging}", 3, report)
 }
 
 test "bytes that are lost from the middle aren't passed off as a torn tail" with scenarios {
@@ -299,7 +288,7 @@ test "bytes that are lost from the middle aren't passed off as a torn tail" with
     CORRUPTION at byte 56: skipped 26 damaged bytes
     Read 2 intact records. The journal is corrupt.
     """
-  expect_report(journal, 3, report, slow_logging)
+  expect_output(journal, "inspect journal {slow_logging}", 3, report)
 }
 
 test "a torn tail right after corruption" with scenarios {
@@ -314,7 +303,7 @@ test "a torn tail right after corruption" with scenarios {
     torn tail at byte 196: ignored a partly written record of 14 bytes
     Read 6 intact records. The journal is corrupt.
     """
-  expect_report(journal, 3, report, slow_logging)
+  expect_output(journal, "inspect journal {slow_logging}", 3, report)
 }
 
 test "a journal whose only record is torn" with scenarios {
@@ -322,11 +311,11 @@ test "a journal whose only record is torn" with scenarios {
     torn tail at byte 0: ignored a partly written record of 27 bytes
     Read 0 intact records. The run was interrupted, but no corruption was found.
     """
-  expect_report(two_cycles()[..27], 1, report, slow_logging)
+  expect_output(two_cycles()[..27], "inspect journal {slow_logging}", 1, report)
 }
 
 test "an empty journal" with scenarios {
-  expect_report([], 0, "Read 0 intact records. No damage or resets found.")
+  expect_output([], "inspect journal", 0, "Read 0 intact records. No damage or resets found.")
 }
 
 test "a file that isn't a journal" with scenarios {
@@ -334,13 +323,12 @@ test "a file that isn't a journal" with scenarios {
     CORRUPTION at byte 0: skipped 6 damaged bytes
     Read 0 intact records. The file is corrupt, or isn't a journal.
     """
-  expect_report("hello\n", 3, report)
+  expect_output("hello\n", "inspect journal", 3, report)
 }
 
 test "a missing file, and a wrong command line" with scenarios {
   with_tool(() => {
-    expect run_command("inspect x")
-      == CommandResult { exit_code: 2, stderr: "cellj: \"x\": no such file or folder\n" }
+    expect run_command("inspect x") == error_exit("\"x\": no such file or folder")
     expect run_command("inspect").exit_code == 2
     expect run_command("--help").stdout.contains("usage")
   })
@@ -356,11 +344,6 @@ test "a sample isn't written to a terminal" with scenarios {
 // Three cycles of 1,000 records, which is more than the reader takes in two reads.
 fn long_journal() -> List<u8> {
   journal_of(List.filled_by(3000, minute => (u32(minute / 1000), 1m * minute, i32(600_000))))
-}
-
-fn inspect_journal(journal: [u8]) -> CommandResult {
-  write_file("journal", journal)
-  run_command("inspect journal")
 }
 
 fn inspect_disturbed(journal: [u8], operation: Int, disturb: concurrent fn()) -> CommandResult? {
@@ -409,8 +392,7 @@ test "a read that fails after some records prints no totals" with scenarios {
         break
       }
 
-      stderr = "cellj: \"journal\": the system reported an error\n"
-      expect result == CommandResult { exit_code: 2, stderr }
+      expect result == error_exit("\"journal\": the system reported an error")
       operation += 1
     }
 
@@ -438,10 +420,7 @@ test "a journal that shrinks while it's read is an error, and not a shorter run"
   with_tool(() => {
     operation = each(first_read, first_read + 1)
     expect inspect_disturbed(journal, operation, () => write_file("journal", journal[..5600]))
-      == CommandResult {
-        exit_code: 2,
-        stderr: "cellj: \"journal\": it got shorter while it was being read\n",
-      }
+      == error_exit(shorter_message)
   })
 }
 
@@ -454,9 +433,8 @@ test "a journal got shorter wherever it's cut, and whichever read finds that" wi
   kept = each(0, 13, 4096, 50_000, journal.size - 28, journal.size - 1)
   operation = each(first_read..first_read + 3)
   with_tool(() => {
-    stderr = "cellj: \"journal\": it got shorter while it was being read\n"
     expect inspect_disturbed(journal, operation, () => write_file("journal", journal[..kept]))
-      == CommandResult { exit_code: 2, stderr }
+      == error_exit(shorter_message)
   })
 }
 
@@ -466,7 +444,8 @@ fn overwrite_journal(contents: [u8]) {
   write_file("journal", contents)
 }
 
-const changed_message = "cellj: \"journal\": it changed while it was being read\n"
+const changed_message = "\"journal\": it changed while it was being read"
+const shorter_message = "\"journal\": it got shorter while it was being read"
 
 test "a corrupt journal that's overwritten by another during the read isn't clean" with scenarios {
   var other = sample_of(:clean, 5)
@@ -476,7 +455,7 @@ test "a corrupt journal that's overwritten by another during the read isn't clea
     write_file("journal", sample_of(:corrupt, 5))
     write_file("report", old_report())
     expect run_disturbed(command, first_read + 2, () => overwrite_journal(other))
-      == CommandResult { exit_code: 2, stderr: changed_message }
+      == error_exit(changed_message)
     expect read_file("report") == old_report()
   })
 }
@@ -484,9 +463,8 @@ test "a corrupt journal that's overwritten by another during the read isn't clea
 test "a journal that's cut short after its last read got shorter" with scenarios {
   journal = two_cycles()
   with_tool(() => {
-    stderr = "cellj: \"journal\": it got shorter while it was being read\n"
     expect inspect_disturbed(journal, first_read + 2, () => overwrite_journal(journal[..28]))
-      == CommandResult { exit_code: 2, stderr }
+      == error_exit(shorter_message)
   })
 }
 
@@ -500,7 +478,7 @@ test "an overwrite is noticed even if it puts the journal's time back" with scen
       file_details.set_times("journal", before.modified, before.accessed) catch e { panic("{e}") }
     })
 
-    expect result == CommandResult { exit_code: 2, stderr: changed_message }
+    expect result == error_exit(changed_message)
   })
 }
 
@@ -542,21 +520,11 @@ test "whenever a journal is written, a report is of the bytes that it holds in t
       // The reader takes 4 KB and then 16 KB, and then the rest.
       bytes_read = [0, 4096, 20_480].get(operation - first_read) else original.size
       was_read = at is some(offset) and offset < bytes_read
-      expect result
-        == if was_read { CommandResult { exit_code: 2, stderr: changed_message } } else { truth }
+      expect result == if was_read { error_exit(changed_message) } else { truth }
       operation += 1
     }
 
     expect operation > first_read + 3  // So it was also written after the last read.
-  })
-}
-
-fn expect_life(journal: [u8], exit_code: Int, report: Str, options: Str = "") {
-  with_tool(() => {
-    write_file("journal", journal)
-    expect run_command("life journal {options}")
-      == CommandResult { exit_code, stdout: "{report}\n" }
-    expect read_file_bytes("journal") is some(after) and after == journal
   })
 }
 
@@ -586,7 +554,7 @@ test "interrupted cycles get no percentages, and don't look like a dead cell" wi
     Baseline: cycle 1, 1000.000000 mAh.
     End of life (80%): not reached by cycle 2.
     """
-  expect_life(concat([journal, "CCJ1", [6]]), 3, report)
+  expect_output(concat([journal, "CCJ1", [6]]), "life journal", 3, report)
 }
 
 test "with no baseline there's no retention" with scenarios {
@@ -599,7 +567,12 @@ test "with no baseline there's no retention" with scenarios {
     Baseline: none.
     End of life (80%): unknown.
     """
-  expect_life(journal_of_cycles([cycle(1, 10s, 0s), cycle(2, 10s, 9.9s)]), 0, report)
+  expect_output(
+    journal_of_cycles([cycle(1, 10s, 0s), cycle(2, 10s, 9.9s)]),
+    "life journal",
+    0,
+    report,
+  )
 }
 
 test "percentages come from the exact totals, and may overflow their columns" with scenarios {
@@ -616,7 +589,7 @@ test "percentages come from the exact totals, and may overflow their columns" wi
     Baseline: cycle 2, 0.000001 mAh.
     End of life (80%): not reached by cycle 2.
     """
-  expect_life(journal, 0, report)
+  expect_output(journal, "life journal", 0, report)
 }
 
 test "the life of an empty journal" with scenarios {
@@ -625,16 +598,14 @@ test "the life of an empty journal" with scenarios {
     Baseline: none.
     End of life (80%): unknown.
     """
-  expect_life([], 0, report)
+  expect_output([], "life journal", 0, report)
 }
 
 test "life has the same errors as inspect" with scenarios {
   with_tool(() => {
     expect run_command("life x {each("", "--csv")}") == run_command("inspect x")
     write_file("journal", "")
-    result = run_command("life journal --max-gap {each("0", "1000001", "1.5")}")
-    expect result.exit_code == 2 and result.stdout == ""
-    expect result.stderr.starts_with("cellj: --max-gap")
+    expect_values_refused("life journal", "--max-gap", ["0", "1000001", "1.5"])
   })
 }
 
@@ -670,7 +641,7 @@ test "a cell that dips, reaches exactly 80% and then dies" with scenarios {
     Baseline: cycle 2, 1000.000000 mAh.
     End of life (80%): cycle 7. Last at or above it: cycle 6.
     """
-  expect_life(journal, 0, report)
+  expect_output(journal, "life journal", 0, report)
 }
 
 test "incomplete cycles are passed over on the way to the end of life" with scenarios {
@@ -704,7 +675,7 @@ test "incomplete cycles are passed over on the way to the end of life" with scen
     Baseline: cycle 2, 1000.000000 mAh.
     End of life (80%): cycle 5. Last at or above it: cycle 3.
     """
-  expect_life(journal, 3, report)
+  expect_output(journal, "life journal", 3, report)
 }
 
 test "a tie for the baseline, and an end that isn't confirmed" with scenarios {
@@ -737,7 +708,7 @@ test "a tie for the baseline, and an end that isn't confirmed" with scenarios {
     Baseline: cycle 2, 960.000000 mAh.
     End of life (80%): not confirmed. Below it since cycle 7.
     """
-  expect_life(journal, 0, report)
+  expect_output(journal, "life journal", 0, report)
 }
 
 test "--end-at takes only a whole number from 1 to 99" with scenarios {
@@ -751,11 +722,8 @@ test "--end-at takes only a whole number from 1 to 99" with scenarios {
       .ends_with("End of life (1%): not reached by cycle 2.\n")
     expect run_command("life journal --end-at 99").stdout
       .ends_with("End of life (99%): not confirmed. Below it since cycle 2.\n")
-    for value in ["0", "100", "-1", "79.5", "80%", "1e1", "-x", "99999999999999999999", ""] {
-      result = run_command("life journal --end-at {value}")
-      expect result.exit_code == 2 and result.stdout == ""
-      expect result.stderr.starts_with("cellj: --end-at")
-    }
+    values = ["0", "100", "-1", "79.5", "80%", "1e1", "-x", "99999999999999999999", ""]
+    expect_values_refused("life journal", "--end-at", values)
   })
 }
 
@@ -785,15 +753,12 @@ test "every option at once" with scenarios {
     Baseline: cycle 4, 800.000000 mAh.
     End of life (90%): cycle 5. Last at or above it: cycle 4.
     """
-  expect_life(journal, 0, report, "--max-gap 300 --baseline 4 --end-at 90")
+  expect_output(journal, "life journal --max-gap 300 --baseline 4 --end-at 90", 0, report)
 }
 
 fn expect_bad_baseline(journal: [u8], number: Int, message: Str) {
-  with_tool(() => {
-    write_file("journal", journal)
-    expect run_command("life journal --baseline {number} {each("", "--csv")}")
-      == CommandResult { exit_code: 2, stderr: "cellj: --baseline: {message}\n" }
-  })
+  command = "life journal --baseline {number} {each("", "--csv")}"
+  expect_output(journal, command, 2, stdout: "", stderr: "cellj: --baseline: {message}")
 }
 
 test "--baseline refuses a number that two rows have" with scenarios {
@@ -842,22 +807,24 @@ test "a journal that begins partway through a run doesn't call its first cycle c
     Baseline: cycle 4, 1990.000000 mAh.
     End of life (80%): not reached by cycle 5.
     """
-  expect_life(journal, 1, report)
+  expect_output(journal, "life journal", 1, report)
 }
 
-test "a jump before the first record comes after corruption and a time gap" with scenarios {
-  records = journal_of([(2, 200s, 360_000_000), (2, 201s, 360_000_000), (3, 202s, 360_000_000)])
+// The first record's counter and number are the smallest that make a gap and a jump.
+test "before the first intact record, corruption comes first, then a gap and then a jump"
+    with scenarios {
+  journal = concat(["x", charging(2, [120.001s, 130.001s]), charging(3, [140.001s])])
   report = """
     cycle        in (mAh)       out (mAh)  status
-        2      150.000000        0.000000  INCOMPLETE: corruption, time gap, cycle number jump
-        3       50.000000        0.000000  open: the journal ends in this cycle
+        2        7.500000        0.000000  INCOMPLETE: corruption, time gap, cycle number jump
+        3        2.500000        0.000000  open: the journal ends in this cycle
 
-    CORRUPTION at byte 0: skipped 5 damaged bytes
-    time gap at byte 5: no readings from 0.000 s to 200.000 s
-    cycle number jump at byte 5: from 0 to 2
+    CORRUPTION at byte 0: skipped 1 damaged byte
+    time gap at byte 1: no readings from 0.000 s to 120.001 s
+    cycle number jump at byte 1: from 0 to 2
     Read 3 intact records. The journal is corrupt.
     """
-  expect_report(concat(["noise", records]), 3, report)
+  expect_output(journal, "inspect journal", 3, report)
 }
 
 test "--baseline refuses the first cycle of a journal that begins after cycle 1" with scenarios {
@@ -870,19 +837,8 @@ test "--baseline takes only a cycle number" with scenarios {
   with_tool(() => {
     write_file("journal", journal_of_cycles([cycle(0, 0.1s, 0.1s), cycle(1, 0.1s, 0.1s)]))
     expect run_command("life journal --baseline 0").exit_code == 0
-    for value in ["-1", "4294967296", "0.0", "first", ""] {
-      result = run_command("life journal --baseline {value}")
-      expect result.exit_code == 2 and result.stdout == ""
-      expect result.stderr.starts_with("cellj: --baseline")
-    }
-  })
-}
-
-fn expect_csv(journal: [u8], exit_code: Int, rows: Str, rest: Str) {
-  with_tool(() => {
-    write_file("journal", journal)
-    expect run_command("life journal --csv")
-      == CommandResult { exit_code, stdout: "{rows}\n", stderr: "{rest}\n" }
+    values = ["-1", "4294967296", "0.0", "first", ""]
+    expect_values_refused("life journal", "--baseline", values)
   })
 }
 
@@ -909,7 +865,7 @@ test "--csv prints only the rows, and the rest goes to standard error" with scen
     Baseline: cycle 1, 998.000000 mAh.
     End of life (80%): not reached by cycle 4.
     """
-  expect_csv(journal, 3, rows, rest)
+  expect_output(journal, "life journal --csv", 3, rows, rest)
 }
 
 test "--csv prints its heading even with no cycles" with scenarios {
@@ -919,7 +875,7 @@ test "--csv prints its heading even with no cycles" with scenarios {
     Baseline: none.
     End of life (80%): unknown.
     """
-  expect_csv([], 0, heading, rest)
+  expect_output([], "life journal --csv", 0, heading, rest)
 }
 
 test "--csv loses no finding, however many there are" with scenarios {
@@ -981,9 +937,6 @@ test "both forms of life agree with inspect" (cycles: List<DrawnCycle>, lost_byt
   })
 }
 
-// It's longer than the reports that replace it, so that any of it that's left would show.
-fn old_report() -> Text { "yesterday's report\n".repeat(40) }
-
 test "--output creates or replaces a file that isn't a journal, whatever it's called"
     with scenarios {
   report = """
@@ -1006,9 +959,6 @@ test "--output creates or replaces a file that isn't a journal, whatever it's ca
   })
 }
 
-// Each form of report that --output can save.
-fn each_reporting_command() -> Str { each("inspect", "life", "life --csv") }
-
 test "with no report, --output neither creates nor changes its file" with scenarios {
   command = each_reporting_command()
   mistake = each("missing.ccj", "reports", "run.ccj --max-gap 0", "run.ccj --unknown")
@@ -1026,9 +976,8 @@ test "with no report, --output neither creates nor changes its file" with scenar
 test "--output doesn't create folders" with scenarios {
   with_tool(() => {
     write_file("run.ccj", healthy_journal())
-    stderr = "cellj: \"nowhere/report.txt\": no such file or folder\n"
     expect run_command("{each_reporting_command()} run.ccj --output nowhere/report.txt")
-      == CommandResult { exit_code: 2, stderr }
+      == error_exit("\"nowhere/report.txt\": no such file or folder")
     expect not main_host().edit_disk(disk => disk.is_folder("nowhere"))
   })
 }
@@ -1044,7 +993,7 @@ test "a full disk leaves the old report, and nothing beside it" with scenarios {
     })
 
     expect run_command("{each_reporting_command()} run.ccj --output report.txt")
-      == CommandResult { exit_code: 2, stderr: "cellj: \"report.txt\": the disk is full\n" }
+      == error_exit("\"report.txt\": the disk is full")
     expect main_host().edit_disk(disk => disk.files == before)
   })
 }
@@ -1053,18 +1002,14 @@ test "--output never replaces the journal" with scenarios {
   name = each("cells/run.ccj", "./cells/run.ccj", "cells/../cells/run.ccj", "/here/cells/run.ccj")
   with_tool(() => {
     write_file("cells/run.ccj", healthy_journal())
-    stderr = "cellj: \"{name}\": it's the journal, which a report never replaces\n"
     expect run_command("{each_reporting_command()} cells/run.ccj --output {name}")
-      == CommandResult { exit_code: 2, stderr }
+      == error_exit("\"{name}\": it's the journal, which a report never replaces")
     expect read_file_bytes("cells/run.ccj") == healthy_journal()
   })
 }
 
 fn other_journal_refusal(name: Str) -> CommandResult {
-  CommandResult {
-    exit_code: 2,
-    stderr: "cellj: \"{name}\": it's a journal, which a report never replaces\n",
-  }
+  error_exit("\"{name}\": it's a journal, which a report never replaces")
 }
 
 test "--output doesn't replace another journal, as in inspect --output *.ccj" with scenarios {
@@ -1099,12 +1044,11 @@ test "a start marker alone doesn't make REPORT a journal" with scenarios {
 test "--output doesn't replace the journal after it's renamed to REPORT" with scenarios {
   with_tool(() => {
     write_file("live", healthy_journal())
-    stderr = "cellj: \"saved\": it's the journal, which a report never replaces\n"
     expect run_disturbed(
       "inspect live --output saved",
       first_read,
       () => move_file("live", "saved"),
-    ) == CommandResult { exit_code: 2, stderr }
+    ) == error_exit("\"saved\": it's the journal, which a report never replaces")
     expect read_file_bytes("saved") == healthy_journal()
   })
 }
@@ -1116,8 +1060,8 @@ test "--output doesn't remove a journal that has the name of the save's hidden f
     with scenarios {
   with_tool(() => {
     write_file(draft_of_r, healthy_journal())
-    stderr = "cellj: \"r\": saving it would remove the journal \"{draft_of_r}\"\n"
-    expect run_command("inspect {draft_of_r} --output r") == CommandResult { exit_code: 2, stderr }
+    expect run_command("inspect {draft_of_r} --output r")
+      == error_exit("\"r\": saving it would remove the journal \"{draft_of_r}\"")
     expect read_file_bytes(draft_of_r) == healthy_journal() and read_file("r") is none
   })
 }
@@ -1149,8 +1093,8 @@ test "a REPORT that can't be read is refused" with scenarios {
     write_file("run.ccj", healthy_journal())
     write_file("report", old_report())
     file_details.chmod("report", 0o200)
-    stderr = "cellj: \"report\": it can't be read, to see if it's a journal: access is denied\n"
-    expect run_command("inspect run.ccj --output report") == CommandResult { exit_code: 2, stderr }
+    expect run_command("inspect run.ccj --output report")
+      == error_exit("\"report\": it can't be read, to see if it's a journal: access is denied")
     expect read_file("report") == old_report()
   })
 }
@@ -1296,7 +1240,7 @@ test "a --baseline that can't be used leaves the old report" with scenarios {
     write_file("report.txt", old_report())
     for name in ["report.txt", "new.txt"] {
       expect run_command("life run.ccj --baseline 2 --output {name} {each("", "--csv")}")
-        == CommandResult { exit_code: 2, stderr: "cellj: --baseline: that cycle isn't complete\n" }
+        == error_exit("--baseline: that cycle isn't complete")
     }
 
     expect read_file("report.txt") == old_report() and read_file("new.txt") is none
