@@ -1,7 +1,6 @@
 // These tests run the real main on a simulated machine.
 import file_details
 import io
-import sim
 import system
 import server/scenarios {
   CommandResult, main_host, read_file, read_file_bytes, run_command, write_file,
@@ -10,6 +9,10 @@ import ./record { Record, decode, encode }
 import ./scenes/commands {
   each_reporting_command, error_exit, expect_output, expect_values_refused, inspect_journal,
   old_report,
+}
+import ./scenes/disturbing {
+  disturb_each_operation, fail_next_operation, first_read, is_fault_unused, move_file,
+  overwrite_journal, run_disturbed,
 }
 import ./scenes/journals {
   DrawnCycle, Mishap, charging, cycle, drawn_journal, healthy_journal, journal_of,
@@ -351,25 +354,6 @@ fn inspect_disturbed(journal: [u8], operation: Int, disturb: concurrent fn()) ->
   run_disturbed("inspect journal", operation, disturb)
 }
 
-// Runs the command, and calls `disturb` just before the program's file operation with this number.
-// Returns none if there were fewer operations than that.
-fn run_disturbed(command: Str, operation: Int, disturb: concurrent fn()) -> CommandResult? {
-  (result, was_disturbed) = sim.pause_at_file_operation(
-    operation,
-    1m,
-    () => run_command(command),
-    _ => {
-      disturb()
-      true
-    },
-  )
-
-  if was_disturbed is none { none } else { result }
-}
-
-// The first three operations open the journal and find its times and size. The reads come next.
-const first_read = 4
-
 test "a read that fails after some records prints no totals" with scenarios {
   var journal = long_journal()
 
@@ -379,24 +363,22 @@ test "a read that fails after some records prints no totals" with scenarios {
   }
 
   with_tool(() => {
-    var operation = 1
-    while inspect_disturbed(
-      journal,
-      operation,
-      () => main_host().edit_disk(disk => disk.failing_calls = [0]),
-    ) is some(result) {
-      // The fake disk has no fault for the last operation, which looks at the journal's times.
-      // inspection.tests makes that one fail.
-      if main_host().edit_disk(disk => disk.failing_calls == [0]) {
-        expect inspect_disturbed(journal, operation + 1, () => {}) is none
-        break
-      }
+    var unfailed = List<Int>()
+    last = disturb_each_operation(
+      "inspect journal",
+      prepare: () => write_file("journal", journal),
+      disturb: fail_next_operation,
+      check: (operation, result) => if is_fault_unused() {
+        unfailed.push(operation)
+      } else {
+        expect result == error_exit("\"journal\": the system reported an error")
+      },
+    )
 
-      expect result == error_exit("\"journal\": the system reported an error")
-      operation += 1
-    }
-
-    expect operation > first_read + 2  // So the second and third reads have both failed.
+    // The fake disk has no fault for the last operation, which looks at the journal's times.
+    // src/inspection.tests makes that one fail.
+    expect unfailed == [last]
+    expect last > first_read + 2  // So the second and third reads have both failed.
   })
 }
 
@@ -405,13 +387,15 @@ test "a journal that grows is read up to the size that it had when it was opened
   opened = grown[..each(0, 28, 4096, 2900 * 28, 2900 * 28 + 13)]
   with_tool(() => {
     expected = inspect_journal(opened)
-    var operation = first_read
-    while inspect_disturbed(opened, operation, () => write_file("journal", grown)) is some(result) {
-      expect result == expected
-      operation += 1
-    }
+    last = disturb_each_operation(
+      "inspect journal",
+      first: first_read,
+      prepare: () => write_file("journal", opened),
+      disturb: () => write_file("journal", grown),
+      check: (_, result) => { expect result == expected },
+    )
 
-    expect operation > first_read
+    expect last >= first_read
   })
 }
 
@@ -436,12 +420,6 @@ test "a journal got shorter wherever it's cut, and whichever read finds that" wi
     expect inspect_disturbed(journal, operation, () => write_file("journal", journal[..kept]))
       == error_exit(shorter_message)
   })
-}
-
-// Writes over the journal in place, as dd does. It waits so that the disk's clock has moved on.
-fn overwrite_journal(contents: [u8]) {
-  scenarios.wait(1s)
-  write_file("journal", contents)
 }
 
 const changed_message = "\"journal\": it changed while it was being read"
@@ -482,11 +460,6 @@ test "an overwrite is noticed even if it puts the journal's time back" with scen
   })
 }
 
-fn move_file(from: Path, to: Path) {
-  scenarios.wait(1s)
-  io.rename(from, to) catch e { panic("{e}") }
-}
-
 test "a journal that's renamed is read to its end, even if another takes its name" with scenarios {
   journal = long_journal()
   operation = each(first_read..first_read + 5)
@@ -515,16 +488,20 @@ test "whenever a journal is written, a report is of the bytes that it holds in t
   with_tool(() => {
     truth = inspect_journal(changed)
     written = if grows { concat([changed, "more"]) } else { changed }
-    var operation = first_read
-    while inspect_disturbed(original, operation, () => overwrite_journal(written)) is some(result) {
-      // The reader takes 4 KB and then 16 KB, and then the rest.
-      bytes_read = [0, 4096, 20_480].get(operation - first_read) else original.size
-      was_read = at is some(offset) and offset < bytes_read
-      expect result == if was_read { error_exit(changed_message) } else { truth }
-      operation += 1
-    }
+    last = disturb_each_operation(
+      "inspect journal",
+      first: first_read,
+      prepare: () => write_file("journal", original),
+      disturb: () => overwrite_journal(written),
+      check: (operation, result) => {
+        // The reader takes 4 KB and then 16 KB, and then the rest.
+        bytes_read = [0, 4096, 20_480].get(operation - first_read) else original.size
+        was_read = at is some(offset) and offset < bytes_read
+        expect result == if was_read { error_exit(changed_message) } else { truth }
+      },
+    )
 
-    expect operation > first_read + 3  // So it was also written after the last read.
+    expect last >= first_read + 3  // So it was also written after the last read.
   })
 }
 
@@ -1110,19 +1087,20 @@ fn count_losses(name: Str) -> Int {
     ("live", List<u8>()),
   )
   has_old_report = each(false, true)
-  var losses = 0, operation = 1
-  loop {
-    for stale in ["r", draft_of_r] { io.remove("./{stale}") }
-    if has_old_report { write_file("r", old_report()) }
-    write_file("live", two_cycles())
-    write_file(moved, journal)
-    _ = run_disturbed("inspect live --output r", operation, () => {
-      move_file("./{moved}", "./{name}")
-    }) else return losses
+  var losses = 0
+  _ = disturb_each_operation(
+    "inspect live --output r",
+    prepare: () => {
+      for stale in ["r", draft_of_r] { io.remove("./{stale}") }
+      if has_old_report { write_file("r", old_report()) }
+      write_file("live", two_cycles())
+      write_file(moved, journal)
+    },
+    disturb: () => move_file("./{moved}", "./{name}"),
+    check: (_, _) => if read_file_bytes(name) != journal { losses += 1 },
+  )
 
-    if read_file_bytes(name) != journal { losses += 1 }
-    operation += 1
-  }
+  losses
 }
 
 // No look can cover the instant between itself and the change. That's the rename for REPORT, and
@@ -1132,6 +1110,21 @@ test "a journal that's moved into a save's way survives, but for the last instan
     (name, uncovered) = each(("r", 1), (draft_of_r, 3))
     expect count_losses(name) <= uncovered
   })
+}
+
+// Finds the name of a save's hidden file by watching, so as not to share the program's idea of it.
+fn watch_for_draft(command: Str) -> Text {
+  _ = disturb_each_operation(
+    command,
+    prepare: () => {},
+    disturb: () => {
+      names = main_host().edit_disk(disk => disk.files.keys())
+      if names.first_where(name => name.ends_with("~")) is some(draft) { write_file("seen", draft) }
+    },
+    check: (_, result) => { expect result.exit_code == 0 },
+  )
+
+  read_file("seen") else panic("the save had no hidden file")
 }
 
 test "whatever REPORT is called, a journal with the name of its hidden file survives"
@@ -1144,24 +1137,8 @@ test "whatever REPORT is called, a journal with the name of its hidden file surv
     io.make_folders("reports")
     file_details.make_symlink(system.any_path("reports/{name}"), "link")
 
-    // The name is found by watching a save, so as not to share the program's idea of it.
     command = "inspect run.ccj --output {output}"
-    var operation = 1, hidden: Text? = none
-    while hidden is none {
-      (_, some(names)) = sim.pause_at_file_operation(
-        operation,
-        1m,
-        () => run_command(command),
-        _ => { main_host().edit_disk(disk => disk.files.keys()) },
-      ) else {
-        panic("the save had no hidden file")
-      }
-
-      hidden = copy names.first_where(file => file.ends_with("~"))
-      operation += 1
-    }
-
-    draft = hidden else never
+    draft = watch_for_draft(command)
     write_file(draft, two_cycles())
     expect run_command(command).exit_code == 2 and read_file_bytes(draft) == two_cycles()
 
@@ -1289,26 +1266,21 @@ test "whichever file operation fails, the report is whole and the journal unchan
   output = each("report", "journal")
   with_tool(() => {
     printed = inspect_journal(journal)
-    var operation = 1
-    loop {
-      write_file("report", old_report())
-      result = run_disturbed(
-        "inspect journal --output {output}",
-        operation,
-        () => main_host().edit_disk(disk => disk.failing_calls = [0]),
-      ) else break
+    last = disturb_each_operation(
+      "inspect journal --output {output}",
+      prepare: () => write_file("report", old_report()),
+      disturb: fail_next_operation,
+      check: (_, result) => {
+        expect read_file_bytes("journal") == journal and result.stdout == ""
+        if result.exit_code == 2 {
+          expect ["journal", output].any(name => result.stderr.starts_with("cellj: \"{name}\": "))
+          expect read_file("report") == old_report() or read_file("report") == printed.stdout
+        } else {
+          expect result == CommandResult { exit_code: 1 } and read_file("report") == printed.stdout
+        }
+      },
+    )
 
-      expect read_file_bytes("journal") == journal and result.stdout == ""
-      if result.exit_code == 2 {
-        expect ["journal", output].any(name => result.stderr.starts_with("cellj: \"{name}\": "))
-        expect read_file("report") == old_report() or read_file("report") == printed.stdout
-      } else {
-        expect result == CommandResult { exit_code: 1 } and read_file("report") == printed.stdout
-      }
-
-      operation += 1
-    }
-
-    expect operation > first_read + 3  // So it went on past the reads.
+    expect last >= first_read + 3  // So it went on past the reads.
   })
 }
