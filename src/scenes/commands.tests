@@ -2,6 +2,9 @@
 import server/scenarios { CommandResult, read_file_bytes, run_command, write_file }
 import ../main { with_tool }
 
+// For the journals that are kept short by having up to five hours between readings.
+pub const slow_logging = "--max-gap 18000"
+
 // Runs the command on a file that's called journal. Expects it to print just these lines, and to
 // leave the file as it was.
 pub fn expect_output(journal: [u8], command: Str, exit_code: Int, stdout: Str, stderr: Str = "") {
