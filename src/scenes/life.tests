@@ -206,6 +206,67 @@ test "a tie for the baseline, and an end that isn't confirmed" with scenarios {
   expect_output(journal, "life journal", 0, report)
 }
 
+test "a cycle that shows 80.000% can still be below it" with scenarios {
+  journal = journal_of_cycles([cycle(1, 41s, 40.004s), cycle(2, 33s, 32.003s), cycle(3, 5s, 0s)])
+  report = """
+    cycle        in (mAh)       out (mAh)  efficiency   retention  status
+        1     4100.000000     4000.400000     97.571%    100.000%  complete
+        2     3300.000000     3200.300000     96.979%     80.000%  complete
+        3      500.000000        0.000000           -           -  open: the journal ends in this cycle
+
+    Read 27 intact records. No damage or resets found.
+    Baseline: cycle 1, 4000.400000 mAh.
+    End of life (80%): not confirmed. Below it since cycle 2.
+    """
+  expect_output(journal, "life journal", 0, report)
+}
+
+test "after a restart from cycle 1, the last line can mean two rows by one number" with scenarios {
+  journal = journal_of_cycles([
+    cycle(1, 10s, 10s),
+    cycle(2, 10s, 9.5s),
+    cycle(3, 10s, 4s),
+    cycle(1, 0s, 4s, [:reset(0s)]),
+    cycle(2, 8s, 7.9s),
+    cycle(3, 7.9s, 7.8s),
+    cycle(4, 7.8s, 7.7s),
+    cycle(5, 5s, 0s),
+  ])
+  report = """
+    cycle        in (mAh)       out (mAh)  efficiency   retention  status
+        1     1000.000000     1000.000000    100.000%    100.000%  complete
+        2     1000.000000      950.000000     95.000%     95.000%  complete
+        3     1000.000000      400.000000           -           -  INCOMPLETE: cycle number jump
+        1        0.000000      400.000000           -           -  INCOMPLETE: cycle number jump, counter reset
+        2      800.000000      790.000000     98.750%     79.000%  complete
+        3      790.000000      780.000000     98.734%     78.000%  complete
+        4      780.000000      770.000000     98.718%     77.000%  complete
+        5      500.000000        0.000000           -           -  open: the journal ends in this cycle
+
+    cycle number jump at byte 756: from 3 to 1
+    counter reset at byte 784: fell from 53.500 s to 0.000 s
+    Read 72 intact records. The run was interrupted, but no corruption was found.
+    Baseline: cycle 1, 1000.000000 mAh.
+    End of life (80%): cycle 2. Last at or above it: cycle 2.
+    """
+  expect_output(journal, "life journal", 1, report)
+}
+
+test "--baseline may pick a cycle that gave out only a trickle" with scenarios {
+  journal = journal_of_cycles([cycle(1, 20s, 1ms), cycle(2, 20s, 19.9s), cycle(3, 5s, 0s)])
+  report = """
+    cycle        in (mAh)       out (mAh)  efficiency   retention  status
+        1     2000.000000        0.100000      0.005%    100.000%  complete
+        2     2000.000000     1990.000000     99.500%  1990000.000%  complete
+        3      500.000000        0.000000           -           -  open: the journal ends in this cycle
+
+    Read 27 intact records. No damage or resets found.
+    Baseline: cycle 1, 0.100000 mAh.
+    End of life (80%): not reached by cycle 2.
+    """
+  expect_output(journal, "life journal --baseline 1", 0, report)
+}
+
 test "every option at once" with scenarios {
   journal = journal_of_cycles([
     cycle(1, 10s, 5s),
