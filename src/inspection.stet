@@ -53,7 +53,9 @@ pub type Inspection {
 pub fn inspect(path: Path, max_gap: Milliseconds) -> Inspection
     fails io.Error | GotShorter | Changed {
   claim never uses files except [files.read]
-  claim if succeeds { result.totals.max_gap == max_gap }
+  claim if succeeds {
+    result.source.path == path and result.totals.max_gap == max_gap
+  }
 
   // It fails exactly when the file can't be opened or read, or no longer holds what was read, and
   // never because of what's in it.
@@ -162,7 +164,7 @@ pub fn inspect(path: Path, max_gap: Milliseconds) -> Inspection
   }
 
   file = io.open(path)
-  source = Source { opened: file_details.metadata_of(file) }
+  source = Source { path, opened: file_details.metadata_of(file) }
   var input = file.reader(), inspection = Inspection { source, totals: Totals.new(max_gap) }
   loop {
     // A failure leaves the loop. Saying so shortens the search.

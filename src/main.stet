@@ -66,7 +66,7 @@ spec fn is_delivered(report: [u8], output: Path?) -> Bool {
   if output is none {
     io.printed() == report and save_report never called
   } else {
-    io.printed() == "".bytes and any save_report(text, _, _, _) returned _ { text.bytes == report }
+    io.printed() == "".bytes and any save_report(text, _, _) returned _ { text.bytes == report }
   }
 }
 
@@ -88,9 +88,9 @@ fn run_inspect(journal: Path, max_gap: Milliseconds, output: Path?) -> u8 {
 
   // Whatever happens, it saves no file but the one that was named, and no more than once.
   claim save_report.calls.size <= 1
-  claim before save_report(_, file, spared, source) {
+  claim before save_report(_, file, source) {
     output == some(file)
-      and spared == journal
+      and source.path == journal
       and any inspect(_, _) returned inspection { source == inspection.source }
   }
 
@@ -103,7 +103,7 @@ fn run_inspect(journal: Path, max_gap: Milliseconds, output: Path?) -> u8 {
 
   inspection = inspect(journal, max_gap)
   if output is some(file) {
-    save_report(report_text(inspection, life: none), file, journal, inspection.source)
+    save_report(report_text(inspection, life: none), file, inspection.source)
   } else {
     print_report(inspection, life: none)
   }
@@ -140,9 +140,9 @@ fn run_life(journal: Path, options: LifeOptions) -> u8 {
 
   // Whatever happens, it saves no file but the one that was named, and no more than once.
   claim save_report.calls.size <= 1
-  claim before save_report(_, file, spared, source) {
+  claim before save_report(_, file, source) {
     output == some(file)
-      and spared == journal
+      and source.path == journal
       and any inspect(_, _) returned inspection { source == inspection.source }
   }
 
@@ -158,7 +158,7 @@ fn run_life(journal: Path, options: LifeOptions) -> u8 {
   life = life_of(cycles, options.baseline, options.end_at)
   if options.output is some(file) {
     text = if options.csv { csv_text(cycles, life) } else { report_text(inspection, life) }
-    save_report(text, file.path(), journal, inspection.source)
+    save_report(text, file.path(), inspection.source)
   } else if options.csv {
     print_csv(cycles, life)
   } else {

@@ -1,5 +1,13 @@
 // Saves a report in a file, unless that would cost a journal. Nothing else in the program changes
 // a file.
+//
+// A save involves three paths:
+// - The *output* is REPORT as the user typed it. Every message names this one.
+// - The *target* is the file that's replaced: the output, or what it leads to if it's a link.
+// - The *draft* is a hidden file beside the target. The library removes whatever has that name,
+//   writes the report there, and renames it to the target.
+//
+// So a save can destroy two files, the target and the draft, and both are examined first.
 import file_changes
 import file_details
 import fnv
@@ -12,33 +20,32 @@ import ./source { Source }
 // Why a file has to stay.
 pub type Obstacle = this_journal | other_journal | unreadable(system.FsError)
 
-// The failure for a save that could destroy a journal. `report` is the name as it was typed.
-pub type Refusal = replaces(report: Text, Obstacle) | removes(report: Text, journal: Text)
+// The failure for a save that could destroy a journal.
+pub type Refusal = replaces(output: Text, Obstacle) | removes(output: Text, draft: Text)
 
 pub Refusal is Shown {
   fn text(self) -> LogLine {
     match self {
-      :replaces(report, :this_journal) =>
-        "{report}: it's the journal, which a report never replaces"
-      :replaces(report, :unreadable(reason)) =>
-        "{report}: it can't be read, to see if it's a journal: {reason}"
-      :replaces(report, :other_journal) => "{report}: it's a journal, which a report never replaces"
-      :removes(report, journal) => "{report}: saving it would remove the journal {journal}"
+      :replaces(output, :this_journal) =>
+        "{output}: it's the journal, which a report never replaces"
+      :replaces(output, :unreadable(reason)) =>
+        "{output}: it can't be read, to see if it's a journal: {reason}"
+      :replaces(output, :other_journal) => "{output}: it's a journal, which a report never replaces"
+      :removes(output, draft) => "{output}: saving it would remove the journal {draft}"
     }
   }
 }
 
-// Whatever stops it, `output` holds either what it did before or all of `text`.
-pub fn save_report(text: Str, output: Path, journal: Path, source: Source)
-    fails io.Error | Refusal {
+// Whatever stops it, `output` holds either what it did before or all of `report`.
+pub fn save_report(report: Str, output: Path, source: Source) fails io.Error | Refusal {
   // The only change is one save of what `output` leads to.
   claim never uses files except [files.read, save_file]
   claim save_file.calls.size <= 1
   claim before save_file(saved, path, _, spared) {
-    saved == text
+    saved == report
       and spared == source
       and (any target_of(link) returned target { link == output and path == target })
-      and last io.is_same_file(output, journal) returned false
+      and last io.is_same_file(output, source.path) returned false
   }
 
   // No failure is hidden, and only /dev/null succeeds without a save.
@@ -47,19 +54,28 @@ pub fn save_report(text: Str, output: Path, journal: Path, source: Source)
   claim after io.is_same_file(_, _) returned false { target_of called }
   claim after target_of(_) returned path { path.display() == "/dev/null" or save_file called }
 
-  report = output.display()
-  if io.is_same_file(output, journal) { fail Refusal.replaces(report, :this_journal) }
+  // The journal is looked for in two ways. This goes by its name, so it covers whatever has that
+  // name by now, such as a new journal with no record yet, and a journal that's a pipe or a device.
+  // `examine` goes by the file that was read, which may have been renamed or piped in.
+  output_name = output.display()
+  if io.is_same_file(output, source.path) { fail Refusal.replaces(output_name, :this_journal) }
 
   target = target_of(output)
-  if target.display() == "/dev/null" { return }
+  if target.display() == "/dev/null" { return }  // save_by_writer would refuse it.
 
-  save_file(text, target, report, source) catch io.Error(failure) {
-    note = failure.path.strip_prefix(target.display()) else ""
-    fail io.Error { ..failure, path: "{report}{note}" }
+  save_file(report, target, output_name, source) catch io.Error(failure) {
+    fail naming_output(failure, target, output_name)
   }
 }
 
-fn save_file(text: Str, target: Path, report: Str, source: Source) fails io.Error | Refusal {
+// The same failure, under the name that the user typed. The library may end a failure's path with a
+// note, as in "/dev/zero (it's a pipe or a device)". That's part of the reason, so it's kept.
+fn naming_output(failure: io.Error, target: Path, output_name: Str) -> io.Error {
+  note = failure.path.strip_prefix(target.display()) else ""
+  io.Error { ..failure, path: "{output_name}{note}" }
+}
+
+fn save_file(report: Str, target: Path, output_name: Str, source: Source) fails io.Error | Refusal {
   claim never uses files except [
     files.read,
     file_changes.save_by_writer,
@@ -78,39 +94,41 @@ fn save_file(text: Str, target: Path, report: Str, source: Source) fails io.Erro
   claim succeeds == (file_changes.save_by_writer returned _ and io.sync_parent returned _)
 
   examined = io.stat_no_follow(target)
-  spare_target(target, report, source)
-  spare_draft(target, report, source)
+  spare_target(target, output_name, source)
+  spare_draft(target, output_name, source)
 
   // The syncs are made here, and not by the library, so that the slow part is over before the last
   // look. A journal may have been moved to that name meanwhile.
   file_changes.save_by_writer(target, durable: false, writer => {
-    writer.add(text)
+    writer.add(report)
     writer.sync()
-    if io.stat_no_follow(target) != examined { spare_target(target, report, source) }
+    if io.stat_no_follow(target) != examined { spare_target(target, output_name, source) }
   })
 
   io.sync_parent(target)
 }
 
-fn spare_target(target: Path, report: Str, source: Source) fails io.Error | Refusal {
-  if examine(target, source) is some(obstacle) { fail Refusal.replaces(report, obstacle) }
+fn spare_target(target: Path, output_name: Str, source: Source) fails io.Error | Refusal {
+  if examine(target, source) is some(obstacle) { fail Refusal.replaces(output_name, obstacle) }
 }
 
 // A save takes whatever has its draft's name to be left by a crash, and removes it if it may.
-fn spare_draft(target: Path, report: Str, source: Source) fails io.Error | Refusal {
+fn spare_draft(target: Path, output_name: Str, source: Source) fails io.Error | Refusal {
   draft = draft_of(target) else return
 
   // The program's limits would deny a look at gone/../draft, where the save itself says :missing.
   if FileInfo.open_parent(target, :read) is :failed(:missing | :not_folder) { return }
 
-  obstacle = examine(draft, source) catch io.Error { reason: :invalid, .. } { return }  // too long
+  // The draft's path is longer than the target's, and may be too long to look at.
+  obstacle = examine(draft, source) catch io.Error { reason: :invalid, .. } { return }
   match obstacle {
     none | some(:unreadable(:denied)) => {}  // Another user's crash mustn't stop every save.
     some(:unreadable(reason)) => fail io.error(target, reason)
-    some(:this_journal | :other_journal) => fail Refusal.removes(report, draft.display())
+    some(:this_journal | :other_journal) => fail Refusal.removes(output_name, draft.display())
   }
 }
 
+// Says why the file at `path` has to stay, or returns none if a save may destroy it.
 fn examine(path: Path, source: Source) -> Obstacle? fails io.Error {
   // A regular file is cleared only if it has gone, or if it isn't the one that was read and holds
   // no intact record.
@@ -144,6 +162,8 @@ fn examine(path: Path, source: Source) -> Obstacle? fails io.Error {
   }
 }
 
+// The library keeps this many bytes of the target's name in the draft's. It adds 26 of its own, and
+// the whole has to fit the 255 that a disk allows. The figure is the library's, and has to match.
 const max_name_in_draft = 222
 
 // The hidden file that the library writes a save to first. It doesn't give this name out, so a test
@@ -152,7 +172,8 @@ fn draft_of(target: Path) -> Path? {
   name = (try target.name()).bytes
   folder = copy try target.display().strip_suffix(system.decode_file_name(name))
 
-  // A long name is cut short, but not inside a character.
+  // A long name is cut short, but not inside a character. In UTF-8, a character has up to three
+  // bytes after its first, each from 0x80 to 0xbf.
   var size = min(name.size, max_name_in_draft)
   while max_name_in_draft - 3 < size < name.size and name[size] is 0x80..=0xbf { size -= 1 }
   start = system.decode_file_name(name[..size])
@@ -164,11 +185,19 @@ fn target_of(output: Path) -> Path fails io.Error {
   file_details.resolve_link(output) catch io.Error { reason: :denied, .. } {
     // The library also says that of a link to a stream, such as /dev/stdout, or into a missing
     // folder. Those get the reason that a save to their target would.
-    written = file_details.link_target(output)
-    if written.starts_with("/dev/") and not written.starts_with("/dev/shm/") {
-      fail io.Error { path: "{output.display()} (it's a pipe or a device)", reason: :invalid }
-    }
-
+    if is_device_path(file_details.link_target(output)) { fail device_failure(output) }
     fail io.error(output, if io.stat(output) is none { :missing } else { :denied })
   }
+}
+
+// Whether the library takes this for a device. /dev/shm/ is a folder of ordinary files that happens
+// to be in /dev/, and a report can be saved there.
+fn is_device_path(path: [u8]) -> Bool {
+  path.starts_with("/dev/") and not path.starts_with("/dev/shm/")
+}
+
+// The failure that the library gives for a save to a device. No reason says that, and an io.Error
+// has no field for a message, so the library adds these words to the path.
+fn device_failure(path: Path) -> io.Error {
+  io.Error { path: "{path.display()} (it's a pipe or a device)", reason: :invalid }
 }

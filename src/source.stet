@@ -15,6 +15,7 @@ pub fn Fingerprint.add(edit self, bytes: [u8]) {
 }
 
 pub data Source {
+  path: Path,                          // the name that it was opened by
   opened: Metadata,                    // the file, before any of it was read
   seen: Fingerprint = Fingerprint {},  // all that has been read
 }
