@@ -18,6 +18,38 @@ pub table Loss  | description: Str {
   torn_tail     | "torn tail"
 }
 
+// A sign, in a record's own numbers, that it doesn't carry on from the one before it.
+pub type Break =
+  | counter_reset(from: Milliseconds, to: Milliseconds)
+  | time_gap(from: Milliseconds, to: Milliseconds)
+  | cycle_jump(from: u32, to: u32)
+
+fn Break.loss(self) -> Loss {
+  match self {
+    :counter_reset(_, _) => :counter_reset
+    :time_gap(_, _) => :time_gap
+    :cycle_jump(_, _) => :cycle_jump
+  }
+}
+
+// The first record is compared with this, so a run starts at time zero and in cycle 0 or 1.
+const start_of_run = Record { cycle: 0, elapsed: 0, microamps: 0, microvolts: 0 }
+
+// Both a cycle's marks and the findings come from this list, and keep its order.
+fn breaks_between(earlier: Record, later: Record, max_gap: Milliseconds) -> List<Break> {
+  var breaks = List<Break>()
+  interval = later.elapsed - earlier.elapsed
+  if interval < 0 { breaks.push(:counter_reset(earlier.elapsed, later.elapsed)) }
+  if interval > max_gap { breaks.push(:time_gap(earlier.elapsed, later.elapsed)) }
+
+  // The tester counts cycles up by one, so any other change means a restart or missing records.
+  if later.cycle < earlier.cycle or later.cycle - earlier.cycle > 1 {
+    breaks.push(:cycle_jump(earlier.cycle, later.cycle))
+  }
+
+  breaks
+}
+
 // Consecutive records with the same cycle number. It's incomplete if it has any losses.
 pub data Cycle {
   number: u32,
@@ -47,24 +79,6 @@ pub type Totals {
 
 pub fn Totals.new(max_gap: Milliseconds) -> Totals { Totals { max_gap } }
 
-pub fn is_counter_reset(earlier: Record, later: Record) -> Bool { later.elapsed < earlier.elapsed }
-
-// The latest record's counter. Before the first record it's zero, where every run starts.
-pub fn Totals.elapsed(self) -> Milliseconds { @previous?.elapsed else 0 }
-
-pub fn Totals.has_time_gap_before(self, next: Record) -> Bool {
-  next.elapsed - @elapsed() > @max_gap
-}
-
-// The latest record's cycle number. Before the first record it's zero, so that a run can start at
-// cycle 0 or 1.
-pub fn Totals.cycle_number(self) -> u32 { @previous?.cycle else 0 }
-
-// The tester counts cycles up by one, so any other change means a restart or missing records.
-pub fn Totals.has_cycle_jump_before(self, next: Record) -> Bool {
-  next.cycle < @cycle_number() or next.cycle - @cycle_number() > 1
-}
-
 // Notes that bytes after the latest record couldn't be read. They may have belonged to its cycle or
 // to the next record's, so both are marked.
 pub fn Totals.interrupt(edit self, damage: Loss) {
@@ -85,7 +99,8 @@ pub fn Totals.interrupt(edit self, damage: Loss) {
   if @cycles.size > 0 { @cycles[@cycles.size - 1].losses.push_unique(damage) }
 }
 
-pub fn Totals.add(edit self, record: Record) {
+// Counts the interval up to this record, and returns the breaks in it.
+pub fn Totals.add(edit self, record: Record) -> List<Break> {
   spec before = old @cycles
   spec is_unbroken = old @damage is none
     and old @previous is some(earlier)
@@ -138,40 +153,44 @@ pub fn Totals.add(edit self, record: Record) {
     cycle.charge_in + cycle.charge_out <= was + first * @max_gap + second * @max_gap
   }
 
-  var losses = List<Loss>()
-  if @damage is some(damage) { losses.push(damage) }
-  if @previous is some(earlier) and is_counter_reset(earlier, record) {
-    losses.push(:counter_reset)
-  }
-
-  if @has_time_gap_before(record) { losses.push(:time_gap) }
-  if @has_cycle_jump_before(record) { losses.push(:cycle_jump) }
+  breaks = breaks_between(@previous else start_of_run, record, @max_gap)
 
   var interval: Milliseconds = 0  // It stays 0 across a break, so that no charge is counted.
   if @previous is some(earlier) {
-    if losses.is_empty() { interval = record.elapsed - earlier.elapsed }
-    @cycles[@cycles.size - 1].add_half(earlier.microamps, interval, losses)
+    if @damage is none and breaks.is_empty() { interval = record.elapsed - earlier.elapsed }
+    @cycles[@cycles.size - 1].add_half(earlier.microamps, interval, @damage, breaks)
   }
 
   if @previous?.cycle != record.cycle { @cycles.push(Cycle { number: record.cycle }) }
-  @cycles[@cycles.size - 1].add_half(record.microamps, interval, losses)
+  @cycles[@cycles.size - 1].add_half(record.microamps, interval, @damage, breaks)
   @previous = record
   @damage = none
+  breaks
 }
 
-// Accounts for this cycle's half of an interval between two records.
-fn Cycle.add_half(edit self, microamps: i32, interval: Milliseconds, losses: [Loss]) {
+// Accounts for this cycle's half of an interval between two records, and what went wrong in it.
+fn Cycle.add_half(
+  edit self,
+  microamps: i32,
+  interval: Milliseconds,
+  damage: Loss?,
+  breaks: [Break],
+) {
   claim @number == old @number
   claim @charge_in == old @charge_in + max(Int(microamps), 0) * interval
   claim @charge_out == old @charge_out - min(Int(microamps), 0) * interval
-  claim if losses.size == 0 { @losses == old @losses } else { @losses.size > 0 }
+  claim if damage is none and breaks.size == 0 { @losses == old @losses } else { @losses.size > 0 }
   claim every loss: Loss {
-    @losses.has(loss) == ((old @losses).has(loss) or losses.has(loss))
+    @losses.has(loss)
+      == ((old @losses).has(loss)
+        or damage == some(loss)
+        or breaks.any(found => found.loss() == loss))
   }
 
   charge = i128(microamps) * interval
   if charge >= 0 { @charge_in += charge } else { @charge_out -= charge }
-  for loss in losses { @losses.push_unique(loss) }
+  if damage is some(loss) { @losses.push_unique(loss) }
+  for found in breaks { @losses.push_unique(found.loss()) }
 }
 
 // Whether the numbers in two records, one read after the other, show this kind of loss. A run

@@ -2,7 +2,7 @@
 fn cycles_of(readings: [(u32, Milliseconds, i32)], max_gap: Milliseconds = 1000) -> List<Cycle> {
   var totals = Totals.new(max_gap)
   for (cycle, elapsed, microamps) in readings {
-    totals.add(Record { cycle, elapsed, microamps, microvolts: 0 })
+    _ = totals.add(Record { cycle, elapsed, microamps, microvolts: 0 })
   }
 
   totals.cycles
@@ -45,11 +45,11 @@ test "a cycle number that comes round again isn't added to the earlier cycle" {
 test "a cycle keeps each of its reasons, once and in the order that they were found" {
   var totals = Totals.new(max_gap: 1000)
   for elapsed in [30, 20, 10] {
-    totals.add(Record { cycle: 1, elapsed, microamps: 1, microvolts: 0 })
+    _ = totals.add(Record { cycle: 1, elapsed, microamps: 1, microvolts: 0 })
     if elapsed < 30 { totals.interrupt(:corruption) }
   }
 
-  totals.add(Record { cycle: 5, elapsed: 40, microamps: 1, microvolts: 0 })
+  _ = totals.add(Record { cycle: 5, elapsed: 40, microamps: 1, microvolts: 0 })
   totals.interrupt(:torn_tail)
   expect totals.cycles == [
     Cycle { number: 1, losses: [:counter_reset, :corruption, :cycle_jump] },
@@ -81,7 +81,7 @@ test "matches a simple model" (steps: List<Step>, max_gap: SmallTime) {
   var totals = Totals.new(max_gap), expected = List<(u32, Charge, Charge, Bool)>()
   for at, step in steps {
     if step.is_after_damage { totals.interrupt(:corruption) }
-    totals.add(Record {
+    _ = totals.add(Record {
       cycle: step.cycle,
       elapsed: step.elapsed,
       microamps: step.microamps,

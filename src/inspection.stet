@@ -4,7 +4,7 @@ part proofs/inspection
 import file_details
 import io
 import system
-import ./cycles { Loss, Totals, is_counter_reset }
+import ./cycles { Break, Loss, Totals }
 import ./journal { Part, Piece, Span, covers, end_of, got_shorter, read_piece }
 import ./record { Milliseconds, Record, is_plainly_unfinished, is_unfinished, starts_intact }
 import ./rules {
@@ -206,8 +206,7 @@ fn Inspection.add(edit self, piece: Piece, offset: Int, end: ProofOnly<Int>) {
   @parts = proof_only(@parts + [Part { piece, start: offset, end }])
   match piece {
     :intact(record) => {
-      note_breaks(edit @findings, @totals, record, offset)
-      @totals.add(record)
+      for found in @totals.add(record) { @findings.push(finding_of(found, offset)) }
       @record_count += 1
     }
     :corrupt(span) => {
@@ -221,16 +220,11 @@ fn Inspection.add(edit self, piece: Piece, offset: Int, end: ProofOnly<Int>) {
   }
 }
 
-fn note_breaks(edit findings: List<Finding>, totals: Totals, later: Record, offset: Int) {
-  if totals.previous is some(earlier) and is_counter_reset(earlier, later) {
-    findings.push(:counter_reset(offset, earlier.elapsed, later.elapsed))
-  }
-
-  if totals.has_time_gap_before(later) {
-    findings.push(:time_gap(offset, totals.elapsed(), later.elapsed))
-  }
-
-  if totals.has_cycle_jump_before(later) {
-    findings.push(:cycle_jump(offset, totals.cycle_number(), later.cycle))
+// `offset` is that of the record after the break.
+fn finding_of(found: Break, offset: Int) -> Finding {
+  match found {
+    :counter_reset(from, to) => :counter_reset(offset, from, to)
+    :time_gap(from, to) => :time_gap(offset, from, to)
+    :cycle_jump(from, to) => :cycle_jump(offset, from, to)
   }
 }
