@@ -84,10 +84,9 @@ pub fn Totals.new(max_gap: Milliseconds) -> Totals { Totals { max_gap } }
 pub fn Totals.interrupt(edit self, damage: Loss) {
   claim @damage == some(damage) and @previous == old @previous and @max_gap == old @max_gap
   claim @cycles.size == old @cycles.size and adds_no_charge(old @cycles, @cycles)
-  claim keeps_marks(old @cycles, @cycles)
-  claim if @cycles.size > 0 { @cycles[@cycles.size - 1].losses.has(damage) }
+  claim keeps_numbers(old @cycles, @cycles)
 
-  // No other cycle is marked, and no other reason is given.
+  // The latest cycle is given this reason, and no other mark is added or lost.
   claim every at, cycle in @cycles {
     every loss: Loss {
       cycle.losses.has(loss)
@@ -108,21 +107,17 @@ pub fn Totals.add(edit self, record: Record) -> List<Break> {
     and earlier.cycle <= record.cycle <= earlier.cycle + 1
 
   claim @previous == some(record) and @damage is none and @max_gap == old @max_gap
-  claim keeps_marks(before, @cycles)
+  claim keeps_numbers(before, @cycles)
 
   // A cycle starts exactly when the number changes.
   claim @cycles.size
     == before.size
       + if old @previous is some(earlier) and earlier.cycle == record.cycle { 0 } else { 1 }
 
-  // Nothing is counted across a break, and the cycles on both sides of it are marked.
+  // Nothing is counted across a break.
   claim if not is_unbroken { adds_no_charge(before, @cycles) }
-  claim if not is_unbroken and before.size > 0 { @cycles[before.size - 1].losses.size > 0 }
-  claim if not is_unbroken and (before.size > 0 or old @damage is not none) {
-    @cycles[@cycles.size - 1].losses.size > 0
-  }
 
-  // They're given every reason for the break and no other, and earlier reasons stay.
+  // The cycles on both sides are given every reason for it and no other, and earlier reasons stay.
   claim every at, cycle in @cycles {
     every loss: Loss {
       is_reason = old @damage == some(loss) or shows_loss(old @previous, record, loss, @max_gap)
@@ -219,9 +214,7 @@ spec fn adds_no_charge(before: [Cycle], after: [Cycle]) -> Bool {
   }
 }
 
-// Whether each old cycle is still there, and is still incomplete if it was.
-spec fn keeps_marks(before: [Cycle], after: [Cycle]) -> Bool {
-  before.size <= after.size and every at, cycle in before {
-    after[at].number == cycle.number and if cycle.losses.size > 0 { after[at].losses.size > 0 }
-  }
+// Whether each old cycle is still there, with its number.
+spec fn keeps_numbers(before: [Cycle], after: [Cycle]) -> Bool {
+  before.size <= after.size and every at, cycle in before { after[at].number == cycle.number }
 }
