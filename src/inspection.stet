@@ -5,13 +5,13 @@ import file_details
 import io
 import system
 import ./cycles { Break, Loss, Totals }
-import ./journal { Part, Piece, Span, covers, end_of, got_shorter, read_piece }
+import ./journal { Part, Piece, Span, covers, end_of, read_piece }
 import ./record { Milliseconds, Record, is_plainly_unfinished, is_unfinished, starts_intact }
 import ./rules {
   begins_with_records, carries_on, charge_of, counter_before, findings_of, has_loss, is_clean,
   is_joined, is_undamaged, last_damage, latest_record, record_at, row_count, row_of, starts_run,
 }
-import ./source { Changed, GotShorter, Source }
+import ./source { Changed, Source }
 
 pub type Finding =
   | corruption(Span)
@@ -50,8 +50,7 @@ pub type Inspection {
     }
   }
 
-pub fn inspect(path: Path, max_gap: Milliseconds) -> Inspection
-    fails io.Error | GotShorter | Changed {
+pub fn inspect(path: Path, max_gap: Milliseconds) -> Inspection fails io.Error | Changed {
   claim never uses files except [files.read]
   claim if succeeds {
     result.source.path == path and result.totals.max_gap == max_gap
@@ -66,7 +65,7 @@ pub fn inspect(path: Path, max_gap: Milliseconds) -> Inspection
       or Source.confirm failed)
 
   // That's checked before every report, and nothing is read after it.
-  claim if succeeds { Source.confirm returned _ }
+  claim if succeeds { Source.confirm(failure: none) returned _ }
   claim before read_piece(_, _) { Source.confirm never called }
 
   // Every byte is accounted for. Inspection's own claims say what's made of each part.
@@ -178,15 +177,12 @@ pub fn inspect(path: Path, max_gap: Milliseconds) -> Inspection
 
     offset = input.position()
     next = read_piece(edit input, edit inspection.source.seen) catch failure {
-      if got_shorter(file, input, failure) { fail GotShorter { path: file.name } }
-
-      // One that was emptied and filled again, as by cp, may be back to its full size by now.
-      if failure.reason is :busy { inspection.source.confirm(file) }
+      inspection.source.confirm(file, input, failure)
       fail failure
     }
 
     piece = next else {
-      inspection.source.confirm(file)
+      inspection.source.confirm(file, input, failure: none)
       return inspection
     }
 

@@ -52,15 +52,6 @@ pub spec fn end_of(parts: [Part], count: Int) -> Int {
   if 0 < count <= parts.size { parts[count - 1].end } else { 0 }
 }
 
-// Whether a read failed because the file is shorter than when `input` began on it. A Reader calls
-// that :busy, as it does a file that really is busy, so only the size can tell them apart.
-pub fn got_shorter(file: io.File, input: io.Reader, failure: io.Error) -> Bool {
-  if failure.reason is not :busy { return false }
-  size_when_opened = input.size() else return false  // A pipe has none.
-  size_now = file.size() catch _ { return false }    // Then the read's own failure stands.
-  size_now < size_when_opened
-}
-
 // Buffers a record's worth of bytes, and one more to show whether the file goes on after it.
 // Returns how many there are, and adds any that are new to `seen`.
 inline fn look_ahead(edit input: io.Reader, edit seen: Fingerprint) -> Int fails io.Error {

@@ -1,5 +1,5 @@
 // Remembers which file a journal was read from and what it held, since another program may move or
-// change it during a run.
+// change it during a run. This is the one place that notices such a change.
 import crc
 import file_details
 import io
@@ -20,36 +20,56 @@ pub data Source {
   seen: Fingerprint = Fingerprint {},  // all that has been read
 }
 
-// The failure for a journal that's cut short before the read ends.
-pub data GotShorter { path: Text }
-
-pub GotShorter is Shown {
-  fn text(self) -> LogLine { "{@path}: it got shorter while it was being read" }
+pub table Change | verb: LogLine {
+  cut_short      | "got shorter"
+  written_over   | "changed"
 }
 
-// The failure for a journal that's written over before the read ends.
-pub data Changed { path: Text }
+// The failure for a journal that changes before the read ends.
+pub data Changed { path: Text, change: Change }
 
 pub Changed is Shown {
-  fn text(self) -> LogLine { "{@path}: it changed while it was being read" }
+  fn text(self) -> LogLine { "{@path}: it {@change.verb} while it was being read" }
 }
 
-// Fails if `file` no longer holds the bytes that were read from it. It may have grown.
-pub fn Source.confirm(self, file: io.File) fails io.Error | GotShorter | Changed {
+// Fails if the journal has changed, other than by growing. Call it once the read has stopped, with
+// the failure that stopped it, or none if it reached the end.
+pub fn Source.confirm(self, file: io.File, input: io.Reader, failure: io.Error?)
+    fails io.Error | Changed {
   claim never uses files except [files.read]
 
-  if @opened.kind is not :file { return }  // A pipe can't be read again.
+  // A Reader says :busy of a file that ends too soon, and of one that really is busy. A file that
+  // was emptied and filled again, as by cp, may be back to its full size, so its bytes count too.
+  found: Change? = match failure?.reason {
+    some(:busy) if got_shorter(file, input) => :cut_short
+    some(:busy) | none => @change_in(file)
+    some(_) => none  // No other failure is a sign of a change.
+  }
+
+  if found is some(change) { fail Changed { path: file.name, change } }
+}
+
+// Whether the file is shorter than when `input` began on it.
+fn got_shorter(file: io.File, input: io.Reader) -> Bool {
+  size_when_opened = input.size() else return false  // A pipe has none.
+  size_now = file.size() catch _ { return false }    // Then the read's own failure stands.
+  size_now < size_when_opened
+}
+
+// What has happened to the bytes that were read from `file`, if it no longer holds them.
+fn Source.change_in(self, file: io.File) -> Change? fails io.Error {
+  if @opened.kind is not :file { return none }  // A pipe can't be read again.
 
   // Only a file that has been touched is worth reading again. Unlike `modified`, `changed` can't be
   // put back, as by cp -p.
   now = file_details.metadata_of(file)
   if (now.size, now.modified, now.changed) == (@opened.size, @opened.modified, @opened.changed) {
-    return
+    return none
   }
 
   held = fingerprint_of(file, @seen.size)
-  if held.size < @seen.size { fail GotShorter { path: file.name } }
-  if held != @seen { fail Changed { path: file.name } }
+  if held.size < @seen.size { return :cut_short }
+  if held != @seen { :written_over } else { none }
 }
 
 // Whether `file`, under whatever name, is the journal that was read. Nothing says which file a pipe
