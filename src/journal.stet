@@ -4,7 +4,7 @@ import io
 import system
 import ./record {
   Record, decode, is_partly_written, is_plainly_unfinished, is_unfinished, record_size,
-  size_of_damage, start_marker, starts_intact, starts_with_record,
+  size_of_damage, start_marker, starts_intact, starts_intact_or_torn,
 }
 import ./source { Fingerprint }
 
@@ -20,8 +20,8 @@ pub spec fn describes(piece: Piece, contents: [u8], start: Int, end: Int) -> Boo
     :corrupt(span) => span.offset == start
       and span.size == end - start
       and not is_unfinished(contents[start..])
-      and (end == contents.size or has_record_at(contents, end))
-      and every at in start..end { not has_record_at(contents, at) }
+      and (end == contents.size or is_intact_or_torn_at(contents, end))
+      and every at in start..end { not is_intact_or_torn_at(contents, at) }
     :torn_tail(span) => span.offset == start
       and span.size == end - start
       and end == contents.size
@@ -32,7 +32,7 @@ pub spec fn describes(piece: Piece, contents: [u8], start: Int, end: Int) -> Boo
 }
 
 // Whether a record can be made out here, either intact or torn off by the end of the file.
-pub spec fn has_record_at(contents: [u8], at: Int) -> Bool {
+pub spec fn is_intact_or_torn_at(contents: [u8], at: Int) -> Bool {
   0 <= at <= contents.size
     and (starts_intact(contents[at..]) or is_plainly_unfinished(contents[at..]))
 }
@@ -114,12 +114,12 @@ pub fn read_piece(edit input: io.Reader, edit seen: Fingerprint) -> Piece? fails
 
   // The next record may be at any offset, since a restarted tester can append to a torn record.
   input.skip(1)
-  while look_ahead(edit input, edit seen) > 0 and not starts_with_record(input.buffered()) {
+  while look_ahead(edit input, edit seen) > 0 and not starts_intact_or_torn(input.buffered()) {
     invariant offset < input.position()
     invariant every contents: List<u8> {
       if io.holds(input.name, contents) and offset <= contents.size {
         input.position() <= contents.size
-          and every at in offset..input.position() { not has_record_at(contents, at) }
+          and every at in offset..input.position() { not is_intact_or_torn_at(contents, at) }
       }
     }
 
@@ -130,7 +130,7 @@ pub fn read_piece(edit input: io.Reader, edit seen: Fingerprint) -> Piece? fails
 }
 
 // Whether there's an intact record anywhere in the file, which makes it a journal.
-pub fn holds_record(file: io.File) -> Bool fails io.Error {
+pub fn holds_intact_record(file: io.File) -> Bool fails io.Error {
   claim never uses files except [files.read]
   claim fails == (io.Reader.fill failed)
   claim every contents: List<u8> {

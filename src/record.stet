@@ -126,7 +126,7 @@ pub fn is_partly_written(tail: [u8]) -> Bool {
 
 // Whether a reader that's looking for its place after damage has found it. `rest` has to be all
 // that's left of the file, or else longer than one record.
-pub fn starts_with_record(rest: [u8]) -> Bool {
+pub fn starts_intact_or_torn(rest: [u8]) -> Bool {
   claim result == (starts_intact(rest) or is_plainly_unfinished(rest))
 
   rest.starts_with(start_marker) and (decode(rest) is not none or is_partly_written(rest))
@@ -138,7 +138,7 @@ pub fn size_of_damage(bytes: [u8]) -> Int {
   claim every at in 0..result { at + 28 < bytes.size and not starts_intact(bytes[at..]) }
 
   var size = 0
-  while size + record_size < bytes.size and not starts_with_record(bytes[size..]) { size += 1 }
+  while size + record_size < bytes.size and not starts_intact_or_torn(bytes[size..]) { size += 1 }
   size
 }
 

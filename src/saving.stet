@@ -14,7 +14,7 @@ import fnv
 import io
 import system
 import unix { FileInfo }
-import ./journal { holds_record }
+import ./journal { holds_intact_record }
 import ./source { Source }
 
 // Why a file has to stay.
@@ -142,7 +142,7 @@ fn examine(path: Path, source: Source) -> Obstacle? fails io.Error {
           or any file_details.open_regular_file(opened) returned file {
             opened == path
               and Source.may_be(source, file) returned false
-              and holds_record(file) returned false
+              and holds_intact_record(file) returned false
           })
     }
   }
@@ -156,7 +156,7 @@ fn examine(path: Path, source: Source) -> Obstacle? fails io.Error {
 
   {
     if source.may_be(file) { return :this_journal }
-    if holds_record(file) { :other_journal } else { none }
+    if holds_intact_record(file) { :other_journal } else { none }
   } catch failure {
     :unreadable(failure.reason)
   }
