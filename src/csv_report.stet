@@ -1,4 +1,6 @@
 // Prints the life report for plotting: its rows as CSV, and the rest of it to standard error.
+part proofs/csv_report
+
 import io
 import ./cycles { Cycle }
 import ./inspection { Finding, Inspection }
@@ -105,22 +107,4 @@ fn csv_row(cycle: Cycle, is_last: Bool, life: Life) -> Text {
 
 fn field(percentage: Percentage?) -> Text {
   if percentage is some(known) { percent(known) } else { "" }
-}
-
-// Each field shows what its heading says, and its numbers are the table's.
-pub proof fn a_line_shows_its_cycle(cycle: Cycle, is_last: Bool, life: Life) {
-  spec start = "{cycle.number},{milliamp_hours(cycle.charge_in)},{milliamp_hours(cycle.charge_out)}"
-  spec fade = "{field(efficiency(cycle, is_last))},{field(life.retention(cycle, is_last))}"
-  claim csv_row(cycle, is_last, life)
-    == if cycle.losses.size > 0 {
-      "{start},,,incomplete,{reasons(cycle, "; ")}"
-    } else if is_last {
-      "{start},,,open,"
-    } else {
-      "{start},{fade},complete,"
-    }
-}
-
-pub proof fn a_field_shows_its_percentage(percentage: Percentage) {
-  claim field(percentage) == percent(percentage) and field(none) == ""
 }
