@@ -1,11 +1,12 @@
-// Prints the life report for plotting: its rows as CSV, and the rest of it to standard error.
+// Words the life report for plotting: its rows as CSV, and the rest of it for standard error.
 part proofs/csv_report
 
 import io
 import ./cycles { Cycle }
 import ./inspection { Finding, Inspection }
 import ./life { Life, Percentage, efficiency }
-import ./report { describe, ending, line, list_of, milliamp_hours, percent, print_line, reasons }
+import ./report { describe, ending, list_of, milliamp_hours, percent, reasons }
+import ./sink { Sink, has_taken, line }
 
 const heading = "cycle,in_mah,out_mah,efficiency_percent,retention_percent,status,reasons"
 
@@ -35,31 +36,23 @@ pub spec fn rest_of(inspection: Inspection, life: Life) -> [u8] {
 // All that a function has written to standard error, apart from the log.
 pub spec fn written_to_stderr() -> [u8] { Stderr.write.calls.flat_map(call => call.args.bytes) }
 
-pub fn print_csv(cycles: [Cycle], life: Life) fails io.Error {
-  claim if succeeds { io.printed() == csv_of(cycles, life) }
+pub fn write_csv(cycles: [Cycle], life: Life, edit sink: Sink) fails io.Error {
+  claim if succeeds { has_taken(old sink, sink, csv_of(cycles, life)) }
 
-  print_line(heading)
-  if cycles.last() is some(last) {
-    print_earlier_cycles(cycles[..cycles.size - 1], life)
-    print_line(csv_row(last, is_last: true, life))
+  sink.add_line(heading)
+  last = cycles.last() else return
+  write_earlier_rows(cycles[..cycles.size - 1], life, edit sink)
+  sink.add_line(csv_row(last, is_last: true, life))
+}
+
+fn write_earlier_rows(cycles: [Cycle], life: Life, edit sink: Sink) fails io.Error {
+  claim if succeeds { has_taken(old sink, sink, rows_of(cycles, life)) }
+
+  for at, cycle in cycles {
+    invariant has_taken(old sink, sink, rows_of(cycles[..at], life))
+
+    sink.add_line(csv_row(cycle, is_last: false, life))
   }
-}
-
-fn print_earlier_cycles(cycles: [Cycle], life: Life) fails io.Error {
-  claim if succeeds { io.printed() == rows_of(cycles, life) }
-
-  io.with_stdout(add => for cycle in cycles { add("{csv_row(cycle, is_last: false, life)}\n") })
-}
-
-// The same lines, to be saved.
-pub fn csv_text(cycles: [Cycle], life: Life) -> Text {
-  claim result.bytes == csv_of(cycles, life)
-
-  var text = "{heading}\n"
-  last = cycles.last() else return text
-  for cycle in cycles[..cycles.size - 1] { text.add("{csv_row(cycle, is_last: false, life)}\n") }
-  text.add("{csv_row(last, is_last: true, life)}\n")
-  text
 }
 
 pub fn write_rest(inspection: Inspection, life: Life) fails io.Error | ClosedPipe {

@@ -1,13 +1,12 @@
 // The command line of cellj, which inspects a battery tester's journal.
 import cli
 import io
-import ./csv_report {
-  ClosedPipe, csv_of, csv_text, print_csv, rest_of, write_rest, written_to_stderr,
-}
+import ./csv_report { ClosedPipe, csv_of, rest_of, write_rest, written_to_stderr }
+import ./delivery { Layout, deliver, is_delivered }
 import ./inspection { Verdict, inspect }
 import ./life { BadBaseline, Threshold, life_of }
 import ./record { Milliseconds }
-import ./report { print_report, report_of, report_text }
+import ./report { report_of }
 import ./rules { is_clean, is_undamaged }
 import ./sample { CycleCount, Kind, write_sample }
 import ./saving { save_report }
@@ -61,15 +60,6 @@ table exit_code(verdict: Verdict) -> u8 {
   :corrupt     => 3
 }
 
-// Whether exactly these bytes have gone where they were asked to, and nowhere else.
-spec fn is_delivered(report: [u8], output: Path?) -> Bool {
-  if output is none {
-    io.printed() == report and save_report never called
-  } else {
-    io.printed() == "".bytes and any save_report(text, _, _) returned _ { text.bytes == report }
-  }
-}
-
 fn run_inspect(journal: Path, max_gap: Milliseconds, output: Path?) -> u8 {
   claim never uses files except [files.read, save_report]
 
@@ -102,12 +92,7 @@ fn run_inspect(journal: Path, max_gap: Milliseconds, output: Path?) -> u8 {
   }
 
   inspection = inspect(journal, max_gap)
-  if output is some(file) {
-    save_report(report_text(inspection, life: none), file, inspection.source)
-  } else {
-    print_report(inspection, life: none)
-  }
-
+  deliver(inspection, :text(none), output)
   exit_code(inspection.verdict())
 }
 
@@ -154,17 +139,9 @@ fn run_life(journal: Path, options: LifeOptions) -> u8 {
   }
 
   inspection = inspect(journal, options.max_gap * 1000)
-  cycles = inspection.totals.cycles
-  life = life_of(cycles, options.baseline, options.end_at)
-  if options.output is some(file) {
-    text = if options.csv { csv_text(cycles, life) } else { report_text(inspection, life) }
-    save_report(text, file.path(), inspection.source)
-  } else if options.csv {
-    print_csv(cycles, life)
-  } else {
-    print_report(inspection, life)
-  }
-
+  life = life_of(inspection.totals.cycles, options.baseline, options.end_at)
+  layout: Layout = if options.csv { :csv(life) } else { :text(life) }
+  deliver(inspection, layout, options.output?.path())
   if options.csv { write_rest(inspection, life) }
   exit_code(inspection.verdict())
 }

@@ -7,6 +7,7 @@ import ./inspection { Finding, Inspection }
 import ./journal { Span }
 import ./life { Life, Percentage, efficiency }
 import ./record { Milliseconds }
+import ./sink { Sink, has_taken, line }
 
 // A nanoamp-hour is 3,600 microamp-milliseconds, and a Charge counts halves of those.
 const charge_per_nanoamp_hour = 2 * 3600
@@ -35,59 +36,42 @@ pub spec fn list_of(findings: [Finding]) -> [u8] {
   findings.flat_map(finding => "{describe(finding)}\n".bytes)
 }
 
-pub spec fn line(text: Str) -> [u8] { text.bytes + ['\n'] }
+pub fn write_report(inspection: Inspection, life: Life?, edit sink: Sink) fails io.Error {
+  claim if succeeds { has_taken(old sink, sink, report_of(inspection, life)) }
 
-pub fn print_report(inspection: Inspection, life: Life?) fails io.Error {
-  claim if succeeds { io.printed() == report_of(inspection, life) }
+  write_table(inspection.totals.cycles, life, edit sink)
+  write_findings(inspection.findings, edit sink)
+  sink.add_line(ending(inspection, life))
+}
 
-  cycles = inspection.totals.cycles
-  if cycles.last() is some(last) {
-    print_line(heading(life))
-    print_earlier_cycles(cycles[..cycles.size - 1], life)
-    print_line(cycle_row(last, is_last: true, life))
-    print_line("")
+fn write_table(cycles: [Cycle], life: Life?, edit sink: Sink) fails io.Error {
+  claim if succeeds { has_taken(old sink, sink, table_of(cycles, life)) }
+
+  last = cycles.last() else return
+  sink.add_line(heading(life))
+  write_earlier_rows(cycles[..cycles.size - 1], life, edit sink)
+  sink.add_line(cycle_row(last, is_last: true, life))
+  sink.add_line("")
+}
+
+fn write_earlier_rows(cycles: [Cycle], life: Life?, edit sink: Sink) fails io.Error {
+  claim if succeeds { has_taken(old sink, sink, rows_of(cycles, life)) }
+
+  for at, cycle in cycles {
+    invariant has_taken(old sink, sink, rows_of(cycles[..at], life))
+
+    sink.add_line(cycle_row(cycle, is_last: false, life))
   }
-
-  print_findings(inspection.findings)
-  print_line(ending(inspection, life))
 }
 
-fn print_earlier_cycles(cycles: [Cycle], life: Life?) fails io.Error {
-  claim if succeeds { io.printed() == rows_of(cycles, life) }
+fn write_findings(findings: [Finding], edit sink: Sink) fails io.Error {
+  claim if succeeds { has_taken(old sink, sink, list_of(findings)) }
 
-  io.with_stdout(add => for cycle in cycles { add("{cycle_row(cycle, is_last: false, life)}\n") })
-}
+  for at, finding in findings {
+    invariant has_taken(old sink, sink, list_of(findings[..at]))
 
-fn print_findings(findings: [Finding]) fails io.Error {
-  claim if succeeds { io.printed() == list_of(findings) }
-
-  io.with_stdout(add => for finding in findings { add("{describe(finding)}\n") })
-}
-
-pub fn print_line(text: Str) fails io.Error {
-  claim if succeeds { io.printed() == line(text) }
-
-  io.with_stdout(add => add("{text}\n"))
-}
-
-// The same report, to be saved. Printing doesn't use this, so as not to hold it all in memory.
-pub fn report_text(inspection: Inspection, life: Life?) -> Text {
-  claim result.bytes == report_of(inspection, life)
-
-  var text = table_text(inspection.totals.cycles, life)
-  for finding in inspection.findings { text.add("{describe(finding)}\n") }
-  text.add("{ending(inspection, life)}\n")
-  text
-}
-
-fn table_text(cycles: [Cycle], life: Life?) -> Text {
-  claim result.bytes == table_of(cycles, life)
-
-  last = cycles.last() else return ""
-  var text = "{heading(life)}\n"
-  for cycle in cycles[..cycles.size - 1] { text.add("{cycle_row(cycle, is_last: false, life)}\n") }
-  text.add("{cycle_row(last, is_last: true, life)}\n\n")
-  text
+    sink.add_line(describe(finding))
+  }
 }
 
 fn heading(life: Life?) -> Text {

@@ -2,7 +2,7 @@
 part of report
 
 // Each column shows what its heading says. As a claim of cycle_row, this would swamp the proof of
-// print_report.
+// write_report.
 pub proof fn a_row_shows_its_cycle(cycle: Cycle, is_last: Bool, life: Life) {
   claim cycle_row(cycle, is_last, none)
     == "{cycle.number}".pad_start(5)
