@@ -67,11 +67,7 @@ fn write_earlier_rows(cycles: [Cycle], life: Life?, edit sink: Sink) fails io.Er
 fn write_findings(findings: [Finding], edit sink: Sink) fails io.Error {
   claim if succeeds { has_taken(old sink, sink, list_of(findings)) }
 
-  for at, finding in findings {
-    invariant has_taken(old sink, sink, list_of(findings[..at]))
-
-    sink.add_line(describe(finding))
-  }
+  for finding in findings { sink.add_line(describe(finding)) }
 }
 
 fn heading(life: Life?) -> Text {
