@@ -129,7 +129,7 @@ Where one place has several troubles, corruption comes first, then a counter res
 
 ## Limits
 ### Losses that a journal can't reveal
-The first three of these can leave a cycle "complete" with the wrong charge.
+A loss that goes unseen can leave a cycle "complete" with the wrong charge.
 - **A loss of records that leaves no more than `--max-gap` between two readings can't be seen, and charge is calculated across it.** The same goes for a restart that leaves the counter no lower than it was, and within that limit.
 - A restart into a new file during cycle 0 or 1 looks like the start of a run.
 - If the counter sticks, no time seems to pass between its records, so no charge is counted there. That can give a false end of life.
